@@ -1,0 +1,27 @@
+# Notes
+
+## Open questions
+SPEC.md is a brief, so each of these was decided here, on the side of claiming less for a part.
+
+- **What do the yard's book and the new system's files look like?** Neither is given. Both are
+  folders of CSV files, which README.md lays out.
+- **May a part be in several families, one for each range of years?** Taken as no, since its stock
+  would have to be split by a guess or counted twice. Parts that swap on only some years stay in
+  separate families, and those years go on the mechanic's list.
+- **Does a replacement fit all that the old part fitted?** Only if it has no `fits` row of its own.
+  Otherwise its own rows are taken as complete, and the difference is queried.
+- **Has the stock sheet already counted what's inside the kits?** Taken as no: a kit's count is of
+  whole boxes, and a part's count is of loose pieces. If the yard counted inside the boxes too, the
+  program can't tell.
+- **May a loose part stand in for a kit?** Taken as never, even if a row says so, since such a row
+  usually speaks of only the kit's main part. The row is queried.
+
+## Rules that must always hold
+1. Parts share a family only when each can replace every other on all the family's vehicles.
+2. No part gains a vehicle, or a model year, that its records don't support.
+3. Stock counts are preserved exactly: every piece is counted once, under its own number.
+4. A kit's contents are never also counted as loose parts, and a kit is never taken for a loose part
+   or for a kit with other contents.
+5. The mechanic's list has every substitution between families that the book supports, and never
+   turns a one-way replacement around.
+6. A run writes all of its files or none, and never overwrites anything.
