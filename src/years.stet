@@ -1,0 +1,54 @@
+// Ranges of model years.
+
+// Four digits, so that "05" is refused rather than read as the year 5.
+pub type Year = Int where 1000 <= it <= 9999
+
+// Both ends are included.
+pub data Years { first: Year, last: Year } where first <= last
+
+pub fn Years.has(self, year: Int) -> Bool { @first <= year <= @last }
+
+pub fn Years.label(self) -> Text {
+  if @first == @last { "{@first}" } else { "{@first}-{@last}" }
+}
+
+// Divides `whole` wherever one of `ranges` begins or ends, and returns the pieces in order.
+pub fn divide(whole: Years, ranges: [Years]) -> List<Years> {
+  // The pieces follow each other from the first year to the last, with no gap and no overlap.
+  claim result.size > 0
+  claim result[0].first == whole.first and result[result.size - 1].last == whole.last
+  claim every i in 1..result.size { result[i].first == result[i - 1].last + 1 }
+
+  // A range covers all of a piece or none of it, so a piece's first year speaks for the rest.
+  claim every piece in result {
+    every range in ranges { is_all_or_none(range, piece) }
+  }
+
+  var pieces = List<Years>(), first = whole.first
+  loop {
+    piece = longest_even_start(Years { first, last: whole.last }, ranges)
+    pieces.push(piece)
+    if piece.last == whole.last { return pieces }
+    first = piece.last + 1
+  }
+}
+
+spec fn is_all_or_none(range: Years, piece: Years) -> Bool {
+  (range.first <= piece.first and piece.last <= range.last)
+    or range.last < piece.first
+    or piece.last < range.first
+}
+
+// Returns as much of the start of `whole` as no range begins or ends inside.
+fn longest_even_start(whole: Years, ranges: [Years]) -> Years {
+  claim result.first == whole.first and result.last <= whole.last
+  claim every range in ranges { is_all_or_none(range, result) }
+
+  var piece = whole
+  for range in ranges {
+    if piece.first < range.first <= piece.last { piece.last = range.first - 1 }
+    if piece.first <= range.last < piece.last { piece.last = range.last }
+  }
+
+  piece
+}
