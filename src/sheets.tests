@@ -1,0 +1,31 @@
+// Returns the rows of a stock sheet, followed by its mistakes.
+fn outcome(text: Str) -> List<Text> {
+  var rows = List<Text>()
+  mistakes = each_row(:stock, text, row => {
+    rows.push("{row.line} {row.filled_cell("part")}={row.cell("count")}")
+  })
+
+  rows + mistakes
+}
+
+test "a spreadsheet's export is read whatever its column order, case and spacing" {
+  text = "\u{feff}Count,Comment, Part\r\n 3,top shelf,\"A \n\u{a0}1\"\r\n,,\r\n\r\n4,,B\r\n"
+  expect outcome(text) == ["2 A 1=3", "6 B=4"]
+}
+
+test "a missing or unknown column is refused" {
+  expect outcome(each("", "part\n", "part,count,in kit\n", "part,count,\n", "\"count,part\"\n"))
+    == ["stock.csv:1: the columns must be part,count, and may include comment"]
+}
+
+test "every row's mistake is reported" {
+  expect outcome("part,count\n,1\nA,2\nB\u{1b},3\n") == [
+    "3 A=2",
+    "stock.csv:2: the 'part' cell is empty",
+    "stock.csv:4: the 'part' cell has a control character",
+  ]
+}
+
+test "broken CSV is reported with its line" {
+  expect outcome("part,count\nA,1\n\"B,2\n") == ["2 A=1", "stock.csv:3: a quote isn't closed"]
+}
