@@ -1,0 +1,111 @@
+// Turns the text of the sheets into a Book, or refuses it with a list of its mistakes.
+import unicode
+import ./book { Book, FitNote, Part, PartId, Span, Vehicle, VehicleId }
+import ./sheets { Mistake, Refusal, Row, Sheet }
+import ./years { Year, Years }
+
+// The book so far, with its vehicles and parts by the keys of their names.
+type Draft {
+  book: Book = Book {},
+  vehicle_ids: Map<Text, VehicleId> = Map(),
+  part_ids: Map<Text, PartId> = Map(),
+}
+
+pub fn read_book(texts: Map<Sheet, Text>) -> Book {
+  var draft = Draft {}
+
+  // The names come first, since one mistake there would be echoed by every row that uses the name.
+  draft.add_sheets([:vehicles, :parts], texts)
+  draft.add_sheets([:fits], texts)
+  draft.book
+}
+
+fn Draft.add_sheets(edit self, chosen: [Sheet], texts: Map<Sheet, Text>) {
+  var mistakes = List<Text>()
+  for sheet in chosen {
+    text = texts.get(sheet) else panic("the caller loads every sheet")
+    mistakes += sheets.each_row(sheet, text, row => @add_row(sheet, row))
+  }
+
+  if not mistakes.is_empty() { fail Refusal { mistakes } }
+}
+
+fn Draft.add_row(edit self, sheet: Sheet, row: Row) {
+  match sheet {
+    :vehicles => @add_vehicle(row)
+    :parts => @add_part(row)
+    :fits => @add_fit_note(row)
+    :replacements | :kits | :stock => panic("this sheet isn't read yet")
+  }
+}
+
+fn Draft.add_vehicle(edit self, row: Row) {
+  name = row.filled_cell("vehicle")
+  key = unicode.name_key(name)
+  if @vehicle_ids.has(key) { fail Mistake { message: "vehicle '{name}' is listed twice" } }
+  years = ordered_years(parse_year(row.filled_cell("from")), parse_year(row.filled_cell("to")))
+  @book.vehicles.push(Vehicle { name, years })
+  @vehicle_ids[key] = VehicleId.at(@book.vehicles, @book.vehicles.size - 1)
+}
+
+fn Draft.add_part(edit self, row: Row) {
+  number = row.filled_cell("part")
+  key = unicode.name_key(number)
+  if @part_ids.has(key) { fail Mistake { message: "part '{number}' is listed twice" } }
+  @book.parts.push(Part { number, description: row.cell("description") })
+  @part_ids[key] = PartId.at(@book.parts, @book.parts.size - 1)
+}
+
+fn Draft.add_fit_note(edit self, row: Row) {
+  part = @part_in(row, "part")
+  span = @span_in(row)
+  note = FitNote { part, years: span.years }
+  match row.cell("fit").lower_ascii() {
+    "fits" => {
+      @book.vehicles[span.vehicle].fits.push(note)
+      @book.parts[part].has_own_fits = true
+    }
+    "does not fit" => @book.vehicles[span.vehicle].misfits.push(note)
+    else => fail Mistake { message: "the fit must be 'fits' or 'does not fit'" }
+  }
+}
+
+fn Draft.part_in(self, row: Row, column: Str) -> PartId {
+  number = row.filled_cell(column)
+  @part_ids.get(unicode.name_key(number))
+    else fail Mistake { message: "part '{number}' isn't in parts.csv" }
+}
+
+// An empty year stands for the vehicle's first or last.
+fn Draft.span_in(self, row: Row) -> Span {
+  name = row.filled_cell("vehicle")
+  id = @vehicle_ids.get(unicode.name_key(name))
+    else fail Mistake { message: "vehicle '{name}' isn't in vehicles.csv" }
+  vehicle = @book.vehicles[id]
+  first = model_year(vehicle, row.cell("from")) else vehicle.years.first
+  last = model_year(vehicle, row.cell("to")) else vehicle.years.last
+  Span { vehicle: id, years: ordered_years(first, last) }
+}
+
+fn model_year(vehicle: Vehicle, cell: Str) -> Year? {
+  if cell.is_empty() { return none }
+  year = parse_year(cell)
+  if not vehicle.years.has(year) {
+    fail Mistake { message: "{year} is outside {vehicle.name}'s years, {vehicle.years.label()}" }
+  }
+
+  year
+}
+
+fn parse_year(cell: Str) -> Year {
+  if cell.parse_digits(10) is some(number) and Year.of(number) is some(year) { return year }
+  fail Mistake { message: "'{cell}' isn't a four-digit year" }
+}
+
+fn ordered_years(first: Year, last: Year) -> Years {
+  if first > last {
+    fail Mistake { message: "the years {first} to {last} run backward" }
+  }
+
+  Years { first, last }
+}

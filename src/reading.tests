@@ -1,0 +1,49 @@
+import ./samples { Sample }
+
+fn mistakes_in(sample: Sample) -> List<Text> {
+  _ = sample.book() catch refusal { return refusal.mistakes }
+  []
+}
+
+test "names match in any case, and an empty year is the vehicle's first or last" {
+  read = Sample { fits: ["a,Fits,HIACE,,2010", "b,does not fit,hiace,2012,"] }.book()
+  expect read.vehicles[0].fits.map(note => note.years.label()) == ["2005-2010"]
+  expect read.vehicles[0].misfits.map(note => note.years.label()) == ["2012-2015"]
+  expect read.parts.map(part => part.has_own_fits) == [true, false, false, false]
+}
+
+test "mistakes in the names are reported before the rows that use them" {
+  sample = Sample {
+    vehicles: ["Hiace,2005,2015", "hiace,2001,2002", "NQR,05,12", "Rosa,2012,2005", "Urvan,2005,"],
+    parts: ["A,", "a,"],
+    fits: ["A,fits,NQR,,"],
+  }
+
+  expect mistakes_in(sample) == [
+    "vehicles.csv:3: vehicle 'hiace' is listed twice",
+    "vehicles.csv:4: '05' isn't a four-digit year",
+    "vehicles.csv:5: the years 2012 to 2005 run backward",
+    "vehicles.csv:6: the 'to' cell is empty",
+    "parts.csv:3: part 'a' is listed twice",
+  ]
+}
+
+test "a fit note that can't be understood is refused, and not skipped" {
+  fits: List<Text> = [
+    "Z,fits,Hiace,,",
+    "A,does not fit,Hiase,,",
+    "A,maybe,Hiace,,",
+    "A,fits,Hiace,2004,",
+    "A,fits,Hiace,2010,2009",
+    "A,fits,,,",
+  ]
+
+  expect mistakes_in(Sample { fits }) == [
+    "fits.csv:2: part 'Z' isn't in parts.csv",
+    "fits.csv:3: vehicle 'Hiase' isn't in vehicles.csv",
+    "fits.csv:4: the fit must be 'fits' or 'does not fit'",
+    "fits.csv:5: 2004 is outside Hiace's years, 2005-2015",
+    "fits.csv:6: the years 2010 to 2009 run backward",
+    "fits.csv:7: the 'vehicle' cell is empty",
+  ]
+}
