@@ -1,5 +1,5 @@
 // The yard's parts book, once its names have been looked up and its numbers checked.
-import ./years { Years }
+import ./years { Year, Years }
 
 pub type PartId = index of Book.parts
 pub type VehicleId = index of Book.vehicles
@@ -19,7 +19,30 @@ pub data Part {
   number: Text,
   description: Text,
   has_own_fits: Bool = false,  // Whether any vehicle has a "fits" row for it.
+  substitutes: List<Substitute> = [],
 }
+
+// A part that a row of replacements.csv says can stand in for the one that lists it.
+pub data Substitute { part: PartId, only_on: Span?, line: Int }
 
 // Some model years of one vehicle.
 pub data Span { vehicle: VehicleId, years: Years }
+
+// One model year of one vehicle.
+pub data ModelYear { vehicle: VehicleId, year: Year }
+
+pub fn Substitute.holds_on(self, at: ModelYear) -> Bool {
+  span = @only_on else return true
+  span.vehicle == at.vehicle and span.years.has(at.year)
+}
+
+// Whether a single row says that `part` can stand in for `needed`.
+pub spec fn is_recorded(book: Book, part: PartId, needed: PartId, at: ModelYear) -> Bool {
+  listed = book.parts.get(Int(needed)) else return false
+  any row in listed.substitutes { row.part == part and covers(row.only_on, at) }
+}
+
+spec fn covers(only_on: Span?, at: ModelYear) -> Bool {
+  span = only_on else return true
+  span.vehicle == at.vehicle and span.years.first <= at.year <= span.years.last
+}

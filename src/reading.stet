@@ -1,6 +1,6 @@
 // Turns the text of the sheets into a Book, or refuses it with a list of its mistakes.
 import unicode
-import ./book { Book, FitNote, Part, PartId, Span, Vehicle, VehicleId }
+import ./book { Book, FitNote, Part, PartId, Span, Substitute, Vehicle, VehicleId }
 import ./sheets { Mistake, Refusal, Row, Sheet }
 import ./years { Year, Years }
 
@@ -16,7 +16,7 @@ pub fn read_book(texts: Map<Sheet, Text>) -> Book {
 
   // The names come first, since one mistake there would be echoed by every row that uses the name.
   draft.add_sheets([:vehicles, :parts], texts)
-  draft.add_sheets([:fits], texts)
+  draft.add_sheets([:fits, :replacements], texts)
   draft.book
 }
 
@@ -35,7 +35,8 @@ fn Draft.add_row(edit self, sheet: Sheet, row: Row) {
     :vehicles => @add_vehicle(row)
     :parts => @add_part(row)
     :fits => @add_fit_note(row)
-    :replacements | :kits | :stock => panic("this sheet isn't read yet")
+    :replacements => @add_replacement(row)
+    :kits | :stock => panic("this sheet isn't read yet")
   }
 }
 
@@ -68,6 +69,28 @@ fn Draft.add_fit_note(edit self, row: Row) {
     "does not fit" => @book.vehicles[span.vehicle].misfits.push(note)
     else => fail Mistake { message: "the fit must be 'fits' or 'does not fit'" }
   }
+}
+
+fn Draft.add_replacement(edit self, row: Row) {
+  part = @part_in(row, "part")
+  other = @part_in(row, "other")
+  if part == other { fail Mistake { message: "a part can't replace itself" } }
+  is_mutual = match row.cell("relation").lower_ascii() {
+    "replaces" => false
+    "same as" => true
+    else => fail Mistake { message: "the relation must be 'replaces' or 'same as'" }
+  }
+
+  is_restricted = ["vehicle", "from", "to"].any(column => not row.cell(column).is_empty())
+  only_on: Span? = if is_restricted { @span_in(row) } else { none }
+  @add_substitute(other, Substitute { part, only_on, line: row.line })
+  if is_mutual {
+    @add_substitute(part, Substitute { part: other, only_on, line: row.line })
+  }
+}
+
+fn Draft.add_substitute(edit self, needed: PartId, substitute: Substitute) {
+  @book.parts[needed].substitutes.push(substitute)
 }
 
 fn Draft.part_in(self, row: Row, column: Str) -> PartId {

@@ -47,3 +47,15 @@ test "a fit note that can't be understood is refused, and not skipped" {
     "fits.csv:7: the 'vehicle' cell is empty",
   ]
 }
+
+test "a replacement that can't be understood is refused, and not taken as unrestricted" {
+  replacements: List<Text> = [
+    "A,replaces,a,,,", "A,like,B,,,", "A,same as,B,,2008,", "A,same as,Z,,,",
+  ]
+  expect mistakes_in(Sample { replacements }) == [
+    "replacements.csv:2: a part can't replace itself",
+    "replacements.csv:3: the relation must be 'replaces' or 'same as'",
+    "replacements.csv:4: the 'vehicle' cell is empty",
+    "replacements.csv:5: part 'Z' isn't in parts.csv",
+  ]
+}
