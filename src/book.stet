@@ -46,3 +46,13 @@ spec fn covers(only_on: Span?, at: ModelYear) -> Bool {
   span = only_on else return true
   span.vehicle == at.vehicle and span.years.first <= at.year <= span.years.last
 }
+
+pub fn Book.says_replaces(self, part: PartId, needed: PartId, at: ModelYear) -> Bool {
+  claim result == is_recorded(self, part, needed, at)
+
+  @parts[needed].substitutes.any(substitute => substitute.part == part and substitute.holds_on(at))
+}
+
+pub fn Book.span_label(self, span: Span) -> Text {
+  "{@vehicles[span.vehicle].name} {span.years.label()}"
+}
