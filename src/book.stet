@@ -56,3 +56,29 @@ pub fn Book.says_replaces(self, part: PartId, needed: PartId, at: ModelYear) -> 
 pub fn Book.span_label(self, span: Span) -> Text {
   "{@vehicles[span.vehicle].name} {span.years.label()}"
 }
+
+pub fn Book.part_ids(self) -> List<PartId> {
+  List.filled_by(@parts.size, at => PartId.at(@parts, at))
+}
+
+spec fn spans_cover(spans: [Span], at: ModelYear) -> Bool {
+  any span in spans {
+    span.vehicle == at.vehicle and span.years.first <= at.year <= span.years.last
+  }
+}
+
+// Adds a span to a list, joining it to the last one if it follows straight on.
+pub fn add_span(edit spans: List<Span>, span: Span) {
+  // Joining neither gains a model year nor loses one.
+  claim every at: ModelYear {
+    spans_cover(spans, at) == (spans_cover(old spans, at) or covers(span, at))
+  }
+
+  if spans.last() is some(last)
+      and last.vehicle == span.vehicle
+      and last.years.last + 1 == span.years.first {
+    spans[spans.size - 1].years.last = span.years.last
+  } else {
+    spans.push(span)
+  }
+}

@@ -1,0 +1,168 @@
+// Sorts the parts into families, each of which is fully interchangeable.
+import ./bands { Band }
+import ./book { Book, PartId, Span }
+
+pub type FamilyId = index of Catalog.families
+
+pub type Catalog {
+  pub readonly families: List<Family> = [],
+  family_ids: Map<PartId, FamilyId> = Map(),
+}
+
+pub data Family { parts: List<PartId>, vehicles: List<Span> }
+
+pub fn Catalog.family_of(self, part: PartId) -> FamilyId {
+  @family_ids.get(part) else panic("every part has been given a family")
+}
+
+pub fn family_code(family: FamilyId) -> Text { "F{(Int(family) + 1).zero_pad(4)}" }
+
+// The position of a band, and of a group in that band.
+data Seat { band: Size, group: Size }
+
+// Parts share a family exactly when these are equal.
+data Identity {
+  seats: List<Seat>,
+
+  // A part that fits nothing has no seats, which mustn't make it the equal of others like it.
+  unfitted: PartId?,
+}
+
+// Wherever either part fits, both do, and they're in the same group.
+spec fn always_swap(bands: [Band], a: PartId, b: PartId) -> Bool {
+  every band in bands {
+    every group in band.groups { group.has(a) == group.has(b) }
+  }
+}
+
+spec fn fits_something(bands: [Band], part: PartId) -> Bool {
+  any band in bands {
+    any group in band.groups { group.has(part) }
+  }
+}
+
+spec fn is_interchangeable(bands: [Band], parts: [PartId]) -> Bool {
+  every a in parts {
+    every b in parts {
+      a == b or (always_swap(bands, a, b) and fits_something(bands, a))
+    }
+  }
+}
+
+pub fn catalog_of(book: Book, bands: [Band]) -> Catalog {
+  claim every family in result.families { is_interchangeable(bands, family.parts) }
+
+  seats = seats_by_part(book, bands)
+  var catalog = Catalog {}
+  for identity, parts in book.part_ids().group_by(part => identity_of(part, seats[part])) {
+    invariant every family in catalog.families { is_interchangeable(bands, family.parts) }
+
+    prove every part in parts {
+      Int(part) < seats.items.size and identity == identity_of(part, seats[part])
+    }
+
+    prove every part in parts { are_seats_of(bands, part, identity.seats) }
+    prove every a in parts {
+      every b in parts {
+        a == b or (always_swap(bands, a, b) and fits_something(bands, a))
+      }
+    } by {
+      same_seats_always_swap(bands, a, b, identity.seats)
+    }
+
+    catalog.add(Family { parts, vehicles: vehicles_of(identity.seats, bands) })
+  }
+
+  catalog
+}
+
+fn Catalog.add(edit self, take family: Family) {
+  claim @families == old @families + [old family]
+
+  @families.push(family)
+  id = FamilyId.at(@families, @families.size - 1)
+  for part in @families[id].parts { @family_ids[part] = id }
+}
+
+fn identity_of(part: PartId, seats: [Seat]) -> Identity {
+  Identity { seats: copy seats, unfitted: if seats.is_empty() { part } else { none } }
+}
+
+spec fn is_seated(bands: [Band], part: PartId, band: Int, group: Int) -> Bool {
+  0 <= band < bands.size
+    and 0 <= group < bands[band].groups.size
+    and bands[band].groups[group].has(part)
+}
+
+spec fn are_seats_of(bands: [Band], part: PartId, seats: [Seat]) -> Bool {
+  every seat: Seat {
+    seats.has(seat) == is_seated(bands, part, seat.band, seat.group)
+  }
+}
+
+fn seats_by_part(book: Book, bands: [Band]) -> SideTable<PartId, List<Seat>> {
+  claim every part: PartId {
+    if Int(part) < result.items.size { are_seats_of(bands, part, result[part]) }
+  }
+
+  var seats = SideTable<PartId, List<Seat>>.filled(book.parts, [])
+  for band_at, band in bands {
+    invariant holds_seats_before(bands, seats, band_at, 0, [])
+
+    for group_at, group in band.groups {
+      invariant holds_seats_before(bands, seats, band_at, group_at, [])
+
+      for at, part in group {
+        invariant holds_seats_before(bands, seats, band_at, group_at, group[..at])
+
+        seats[part].push(Seat { band: band_at, group: group_at })
+      }
+    }
+  }
+
+  seats
+}
+
+// Whether `seats` has all those before this band and group, and this group's for `done`.
+spec fn holds_seats_before(
+  bands: [Band],
+  seats: SideTable<PartId, List<Seat>>,
+  band: Int,
+  group: Int,
+  done: [PartId],
+) -> Bool {
+  every part: PartId {
+    every seat: Seat {
+      is_earlier = seat.band < band or (seat.band == band and seat.group < group)
+      is_current = seat.band == band and seat.group == group
+      if Int(part) < seats.items.size {
+        seats[part].has(seat)
+          == ((is_earlier and is_seated(bands, part, seat.band, seat.group))
+            or (is_current and done.has(part)))
+      }
+    }
+  }
+}
+
+proof fn same_seats_always_swap(bands: [Band], a: PartId, b: PartId, seats: [Seat]) {
+  require bands.size <= 1 << 48
+  require are_seats_of(bands, a, seats), are_seats_of(bands, b, seats)
+  claim always_swap(bands, a, b)
+  claim if seats.size > 0 { fits_something(bands, a) }
+
+  prove every band in 0..bands.size {
+    every group in 0..bands[band].groups.size {
+      seat = Seat { band, group }
+      seats.has(seat) == is_seated(bands, a, band, group)
+        and seats.has(seat) == is_seated(bands, b, band, group)
+    }
+  }
+
+  prove if seats.size > 0 { seats.has(seats[0]) }
+}
+
+fn vehicles_of(seats: [Seat], bands: [Band]) -> List<Span> {
+  var spans = List<Span>()
+  for seat in seats { book.add_span(edit spans, bands[seat.band].span) }
+  spans
+}
