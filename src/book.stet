@@ -4,6 +4,8 @@ import ./years { Year, Years }
 pub type PartId = index of Book.parts
 pub type VehicleId = index of Book.vehicles
 
+pub type Count = Int where it >= 0
+
 pub data Book { vehicles: List<Vehicle> = [], parts: List<Part> = [] }
 
 pub data Vehicle {
@@ -20,7 +22,14 @@ pub data Part {
   description: Text,
   has_own_fits: Bool = false,  // Whether any vehicle has a "fits" row for it.
   substitutes: List<Substitute> = [],
+  contents: Map<PartId, Packed> = Map(),  // Empty for a loose part.
+  packed_in: List<PartId> = [],  // The kits that have it among their contents.
+  depth: Size = 0,  // 0 for a loose part. A kit is one deeper than the deepest of its contents.
 }
+
+pub data Packed { quantity: Count, line: Int }
+
+pub fn Part.is_kit(self) -> Bool { not @contents.is_empty() }
 
 // A part that a row of replacements.csv says can stand in for the one that lists it.
 pub data Substitute { part: PartId, only_on: Span?, line: Int }

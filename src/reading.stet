@@ -1,6 +1,7 @@
 // Turns the text of the sheets into a Book, or refuses it with a list of its mistakes.
+import graph
 import unicode
-import ./book { Book, FitNote, Part, PartId, Span, Substitute, Vehicle, VehicleId }
+import ./book { Book, Count, FitNote, Packed, Part, PartId, Span, Substitute, Vehicle, VehicleId }
 import ./sheets { Mistake, Refusal, Row, Sheet }
 import ./years { Year, Years }
 
@@ -16,7 +17,8 @@ pub fn read_book(texts: Map<Sheet, Text>) -> Book {
 
   // The names come first, since one mistake there would be echoed by every row that uses the name.
   draft.add_sheets([:vehicles, :parts], texts)
-  draft.add_sheets([:fits, :replacements], texts)
+  draft.add_sheets([:fits, :kits, :replacements], texts)
+  draft.measure_kit_depths()
   draft.book
 }
 
@@ -36,7 +38,8 @@ fn Draft.add_row(edit self, sheet: Sheet, row: Row) {
     :parts => @add_part(row)
     :fits => @add_fit_note(row)
     :replacements => @add_replacement(row)
-    :kits | :stock => panic("this sheet isn't read yet")
+    :kits => @add_kit_content(row)
+    :stock => panic("this sheet isn't read yet")
   }
 }
 
@@ -93,6 +96,41 @@ fn Draft.add_substitute(edit self, needed: PartId, substitute: Substitute) {
   @book.parts[needed].substitutes.push(substitute)
 }
 
+fn Draft.add_kit_content(edit self, row: Row) {
+  kit = @part_in(row, "kit")
+  part = @part_in(row, "part")
+  quantity = parse_count(row.filled_cell("quantity"))
+  if quantity == 0 { fail Mistake { message: "the quantity must be at least 1" } }
+  if @book.parts[kit].contents.get(part) is some(earlier) {
+    fail Mistake { message: "line {earlier.line} already puts this part in this kit" }
+  }
+
+  @book.parts[kit].contents[part] = Packed { quantity, line: row.line }
+  @book.parts[part].packed_in.push(kit)
+}
+
+fn Draft.measure_kit_depths(edit self) {
+  holds = graph.Graph.of(@book.parts, (edges, part) => {
+    for inner, _ in part.contents { edges.add(Int(inner)) }
+  })
+
+  innermost_first = holds.reverse_toposort() catch cycle {
+    fail Refusal { mistakes: [kit_inside_itself(@book, cycle)] }
+  }
+
+  for at in innermost_first {
+    depths = @book.parts[at].contents.map((inner, _) => @book.parts[inner].depth)
+    if depths.max() is some(deepest) { @book.parts[at].depth = deepest + 1 }
+  }
+}
+
+fn kit_inside_itself(read: Book, cycle: graph.Cycle) -> Text {
+  ring = (cycle.nodes + [cycle.nodes[0]]).map(node => PartId.at(read.parts, node))
+  numbers = ring.map(part => "{read.parts[part].number}")
+  line = read.parts[ring[0]].contents[ring[1]].line
+  Sheet.kits.remark(line, "a kit can't be inside itself: {numbers.join(" holds ")}")
+}
+
 fn Draft.part_in(self, row: Row, column: Str) -> PartId {
   number = row.filled_cell(column)
   @part_ids.get(unicode.name_key(number))
@@ -131,4 +169,9 @@ fn ordered_years(first: Year, last: Year) -> Years {
   }
 
   Years { first, last }
+}
+
+fn parse_count(cell: Str) -> Count {
+  if cell.parse_digits(10) is some(number) and Count.of(number) is some(count) { return count }
+  fail Mistake { message: "'{cell}' isn't a whole number from 0 to {Int.max_value()}" }
 }

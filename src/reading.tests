@@ -59,3 +59,23 @@ test "a replacement that can't be understood is refused, and not taken as unrest
     "replacements.csv:5: part 'Z' isn't in parts.csv",
   ]
 }
+
+test "a kit is deeper than all that it holds" {
+  read = Sample { kits: ["A,B,1", "A,D,1", "B,C,2"] }.book()
+  expect read.parts.map(part => part.depth) == [2, 1, 0, 0]
+}
+
+test "a kit's quantities are whole, and each is given once" {
+  expect mistakes_in(Sample { kits: ["A,B,0", "A,B,1.5", "A,B,2", "A,b,2"] }) == [
+    "kits.csv:2: the quantity must be at least 1",
+    "kits.csv:3: '1.5' isn't a whole number from 0 to 9223372036854775807",
+    "kits.csv:5: line 4 already puts this part in this kit",
+  ]
+}
+
+test "a kit can't be inside itself" {
+  expect mistakes_in(Sample { kits: ["A,A,1"] })
+    == ["kits.csv:2: a kit can't be inside itself: A holds A"]
+  expect mistakes_in(Sample { kits: ["B,C,1", "A,B,1", "C,A,1"] })
+    == ["kits.csv:3: a kit can't be inside itself: A holds B holds C holds A"]
+}
