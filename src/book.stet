@@ -6,7 +6,14 @@ pub type VehicleId = index of Book.vehicles
 
 pub type Count = Int where it >= 0
 
-pub data Book { vehicles: List<Vehicle> = [], parts: List<Part> = [] }
+pub data Book {
+  vehicles: List<Vehicle> = [],
+  parts: List<Part> = [],
+  set_aside: List<SetAside> = [],
+}
+
+// A row that would have a loose part stand in for a kit, and isn't followed in that direction.
+pub data SetAside { loose: PartId, kit: PartId, line: Int }
 
 pub data Vehicle {
   name: Text,

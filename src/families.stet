@@ -1,6 +1,6 @@
 // Sorts the parts into families, each of which is fully interchangeable.
 import ./bands { Band }
-import ./book { Book, PartId, Span }
+import ./book { Book, Part, PartId, Span }
 
 pub type FamilyId = index of Catalog.families
 
@@ -9,7 +9,10 @@ pub type Catalog {
   family_ids: Map<PartId, FamilyId> = Map(),
 }
 
-pub data Family { parts: List<PartId>, vehicles: List<Span> }
+pub data Family { parts: List<PartId>, vehicles: List<Span>, contents: List<Content> }
+
+// What each kit of a family holds of another family. It's an i128, as it's a sum of quantities.
+pub data Content { family: FamilyId, quantity: i128 }
 
 pub fn Catalog.family_of(self, part: PartId) -> FamilyId {
   @family_ids.get(part) else panic("every part has been given a family")
@@ -19,10 +22,13 @@ pub fn family_code(family: FamilyId) -> Text { "F{(Int(family) + 1).zero_pad(4)}
 
 // The position of a band, and of a group in that band.
 data Seat { band: Size, group: Size }
+type Seats = SideTable<PartId, List<Seat>>
 
 // Parts share a family exactly when these are equal.
 data Identity {
   seats: List<Seat>,
+  is_kit: Bool,
+  contents: List<Content>,
 
   // A part that fits nothing has no seats, which mustn't make it the equal of others like it.
   unfitted: PartId?,
@@ -49,28 +55,41 @@ spec fn is_interchangeable(bands: [Band], parts: [PartId]) -> Bool {
   }
 }
 
+spec fn is_one_kind(book: Book, parts: [PartId]) -> Bool {
+  parts.all(part => is_listed_kit(book, part)) or parts.all(part => not is_listed_kit(book, part))
+}
+
+spec fn is_listed_kit(book: Book, part: PartId) -> Bool {
+  book.parts.get(Int(part)) is some(listed) and listed.contents.size > 0
+}
+
+// Loose families come first, in the order of parts.csv, and each kit comes after its contents.
 pub fn catalog_of(book: Book, bands: [Band]) -> Catalog {
   claim every family in result.families { is_interchangeable(bands, family.parts) }
+  claim every family in result.families { is_one_kind(book, family.parts) }
 
   seats = seats_by_part(book, bands)
+  by_depth = book.part_ids().group_by(part => book.parts[part].depth)
   var catalog = Catalog {}
-  for identity, parts in book.part_ids().group_by(part => identity_of(part, seats[part])) {
-    invariant every family in catalog.families { is_interchangeable(bands, family.parts) }
+  for depth in 0..by_depth.size {
+    alike = catalog.group_by_identity(book, by_depth[depth], seats)
+    for identity, parts in alike {
+      invariant every family in catalog.families { is_interchangeable(bands, family.parts) }
+      invariant every family in catalog.families { is_one_kind(book, family.parts) }
 
-    prove every part in parts {
-      Int(part) < seats.items.size and identity == identity_of(part, seats[part])
-    }
-
-    prove every part in parts { are_seats_of(bands, part, identity.seats) }
-    prove every a in parts {
-      every b in parts {
-        a == b or (always_swap(bands, a, b) and fits_something(bands, a))
+      prove every part in parts { is_identity_of(identity, book, seats, part) }
+      prove every part in parts { are_seats_of(bands, part, identity.seats) }
+      prove every a in parts {
+        every b in parts {
+          a == b or (always_swap(bands, a, b) and fits_something(bands, a))
+        }
+      } by {
+        same_seats_always_swap(bands, a, b, identity.seats)
       }
-    } by {
-      same_seats_always_swap(bands, a, b, identity.seats)
-    }
 
-    catalog.add(Family { parts, vehicles: vehicles_of(identity.seats, bands) })
+      vehicles = vehicles_of(identity.seats, bands)
+      catalog.add(Family { parts, vehicles, contents: identity.contents })
+    }
   }
 
   catalog
@@ -84,8 +103,48 @@ fn Catalog.add(edit self, take family: Family) {
   for part in @families[id].parts { @family_ids[part] = id }
 }
 
-fn identity_of(part: PartId, seats: [Seat]) -> Identity {
-  Identity { seats: copy seats, unfitted: if seats.is_empty() { part } else { none } }
+spec fn is_identity_of(identity: Identity, book: Book, seats: Seats, part: PartId) -> Bool {
+  Int(part) < seats.items.size
+    and identity.seats == seats[part]
+    and identity.is_kit == is_listed_kit(book, part)
+    and (identity.seats.size > 0 or identity.unfitted == part)
+}
+
+fn Catalog.group_by_identity(
+  self,
+  book: Book,
+  parts: [PartId],
+  seats: Seats,
+) -> Map<Identity, List<PartId>> {
+  claim every identity, members in result {
+    every part in members { is_identity_of(identity, book, seats, part) }
+  }
+
+  var alike = Map<Identity, List<PartId>>()
+  for part in parts {
+    identity = Identity {
+      seats: seats[part],
+      is_kit: book.parts[part].is_kit(),
+      contents: @contents_of(book.parts[part]),
+      unfitted: if seats[part].is_empty() { part } else { none },
+    }
+
+    alike.get_or_insert(identity, []).push(part)
+  }
+
+  alike
+}
+
+// Contents are compared by family, so a kit of copies can equal a kit of originals.
+fn Catalog.contents_of(self, kit: Part) -> List<Content> {
+  var quantities = Map<FamilyId, i128>()
+  for part, packed in kit.contents {
+    quantities.get_or_insert(@family_of(part), 0) += packed.quantity
+  }
+
+  quantities
+    .map((family, quantity) => Content { family, quantity })
+    .sorted_by(content => Int(content.family))
 }
 
 spec fn is_seated(bands: [Band], part: PartId, band: Int, group: Int) -> Bool {
@@ -100,7 +159,7 @@ spec fn are_seats_of(bands: [Band], part: PartId, seats: [Seat]) -> Bool {
   }
 }
 
-fn seats_by_part(book: Book, bands: [Band]) -> SideTable<PartId, List<Seat>> {
+fn seats_by_part(book: Book, bands: [Band]) -> Seats {
   claim every part: PartId {
     if Int(part) < result.items.size { are_seats_of(bands, part, result[part]) }
   }
@@ -126,7 +185,7 @@ fn seats_by_part(book: Book, bands: [Band]) -> SideTable<PartId, List<Seat>> {
 // Whether `seats` has all those before this band and group, and this group's for `done`.
 spec fn holds_seats_before(
   bands: [Band],
-  seats: SideTable<PartId, List<Seat>>,
+  seats: Seats,
   band: Int,
   group: Int,
   done: [PartId],

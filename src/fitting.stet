@@ -1,4 +1,5 @@
 // Decides which parts fit one model year of one vehicle.
+import graph
 import ./book { Book, FitNote, ModelYear, PartId, is_recorded }
 
 spec fn is_noted(notes: [FitNote], part: PartId, year: Int) -> Bool {
@@ -47,15 +48,12 @@ pub fn parts_that_fit(book: Book, at: ModelYear) -> List<PartId> {
   fitting
 }
 
+// Returns the parts that are noted not to fit, and every kit that holds one.
 fn ruled_out(book: Book, at: ModelYear) -> Set<PartId> {
   claim every note in book.vehicles[at.vehicle].misfits {
     if note.years.first <= at.year <= note.years.last { result.has(note.part) }
   }
 
-  var parts = Set<PartId>()
-  for note in book.vehicles[at.vehicle].misfits {
-    if note.years.has(at.year) { parts.add(note.part) }
-  }
-
-  parts
+  notes = book.vehicles[at.vehicle].misfits.filter(note => note.years.has(at.year))
+  graph.reachable(notes.map(note => note.part), part => book.parts[part].packed_in)
 }

@@ -43,3 +43,13 @@ test "a restricted replacement passes on only its own vehicle and years" {
 test "parts can't vouch for each other" {
   expect on_hiace(Sample { replacements: ["A,same as,B,,,"] }, 2008) == ""
 }
+
+test "a kit doesn't fit where anything inside it is noted not to" {
+  sample = Sample {
+    fits: ["A,fits,Hiace,,", "B,fits,Hiace,,", "C,does not fit,Hiace,2010,"],
+    kits: ["A,B,1", "B,C,1"],
+  }
+
+  expect on_hiace(sample, 2009) == "A B"
+  expect on_hiace(sample, 2010) == ""
+}

@@ -1,7 +1,9 @@
 // Turns the text of the sheets into a Book, or refuses it with a list of its mistakes.
 import graph
 import unicode
-import ./book { Book, Count, FitNote, Packed, Part, PartId, Span, Substitute, Vehicle, VehicleId }
+import ./book {
+  Book, Count, FitNote, Packed, Part, PartId, SetAside, Span, Substitute, Vehicle, VehicleId,
+}
 import ./sheets { Mistake, Refusal, Row, Sheet }
 import ./years { Year, Years }
 
@@ -17,6 +19,8 @@ pub fn read_book(texts: Map<Sheet, Text>) -> Book {
 
   // The names come first, since one mistake there would be echoed by every row that uses the name.
   draft.add_sheets([:vehicles, :parts], texts)
+
+  // Kits come before replacements, which have to know whether a part is one.
   draft.add_sheets([:fits, :kits, :replacements], texts)
   draft.measure_kit_depths()
   draft.book
@@ -93,7 +97,11 @@ fn Draft.add_replacement(edit self, row: Row) {
 }
 
 fn Draft.add_substitute(edit self, needed: PartId, substitute: Substitute) {
-  @book.parts[needed].substitutes.push(substitute)
+  if @book.parts[needed].is_kit() and not @book.parts[substitute.part].is_kit() {
+    @book.set_aside.push(SetAside { loose: substitute.part, kit: needed, line: substitute.line })
+  } else {
+    @book.parts[needed].substitutes.push(substitute)
+  }
 }
 
 fn Draft.add_kit_content(edit self, row: Row) {
