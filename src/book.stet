@@ -10,7 +10,11 @@ pub data Book {
   vehicles: List<Vehicle> = [],
   parts: List<Part> = [],
   set_aside: List<SetAside> = [],
+  stock: List<Counted> = [],
 }
+
+// A row of the stock sheet: loose pieces of a part, or whole boxes of a kit.
+pub data Counted { part: PartId, count: Count }
 
 // A row that would have a loose part stand in for a kit, and isn't followed in that direction.
 pub data SetAside { loose: PartId, kit: PartId, line: Int }

@@ -2,7 +2,8 @@
 import graph
 import unicode
 import ./book {
-  Book, Count, FitNote, Packed, Part, PartId, SetAside, Span, Substitute, Vehicle, VehicleId,
+  Book, Count, Counted, FitNote, Packed, Part, PartId, SetAside, Span, Substitute, Vehicle,
+  VehicleId,
 }
 import ./sheets { Mistake, Refusal, Row, Sheet }
 import ./years { Year, Years }
@@ -21,7 +22,7 @@ pub fn read_book(texts: Map<Sheet, Text>) -> Book {
   draft.add_sheets([:vehicles, :parts], texts)
 
   // Kits come before replacements, which have to know whether a part is one.
-  draft.add_sheets([:fits, :kits, :replacements], texts)
+  draft.add_sheets([:fits, :kits, :replacements, :stock], texts)
   draft.measure_kit_depths()
   draft.book
 }
@@ -43,7 +44,7 @@ fn Draft.add_row(edit self, sheet: Sheet, row: Row) {
     :fits => @add_fit_note(row)
     :replacements => @add_replacement(row)
     :kits => @add_kit_content(row)
-    :stock => panic("this sheet isn't read yet")
+    :stock => @add_stock(row)
   }
 }
 
@@ -115,6 +116,11 @@ fn Draft.add_kit_content(edit self, row: Row) {
 
   @book.parts[kit].contents[part] = Packed { quantity, line: row.line }
   @book.parts[part].packed_in.push(kit)
+}
+
+fn Draft.add_stock(edit self, row: Row) {
+  part = @part_in(row, "part")
+  @book.stock.push(Counted { part, count: parse_count(row.filled_cell("count")) })
 }
 
 fn Draft.measure_kit_depths(edit self) {

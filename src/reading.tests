@@ -79,3 +79,9 @@ test "a kit can't be inside itself" {
   expect mistakes_in(Sample { kits: ["B,C,1", "A,B,1", "C,A,1"] })
     == ["kits.csv:3: a kit can't be inside itself: A holds B holds C holds A"]
 }
+
+test "a count that isn't exact is refused" {
+  count = each("-1", "2.5", "1e3", "a few", "9223372036854775808", "99999999999999999999")
+  expect mistakes_in(Sample { stock: ["A,{count}"] })
+    == ["stock.csv:2: '{count}' isn't a whole number from 0 to 9223372036854775807"]
+}
