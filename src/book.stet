@@ -77,6 +77,10 @@ pub fn Book.span_label(self, span: Span) -> Text {
   "{@vehicles[span.vehicle].name} {span.years.label()}"
 }
 
+pub fn Book.spans_label(self, spans: [Span]) -> Text {
+  spans.map(span => @span_label(span)).join(", ")
+}
+
 pub fn Book.part_ids(self) -> List<PartId> {
   List.filled_by(@parts.size, at => PartId.at(@parts, at))
 }

@@ -4,7 +4,7 @@ fn families_in(sample: Sample) -> List<Text> {
   read = sample.book()
   catalog_of(read, bands.bands_of(read)).families.map(family => {
     numbers = family.parts.map(part => "{read.parts[part].number}").join("=")
-    "{numbers}: {family.vehicles.map(span => read.span_label(span)).join(", ")}"
+    "{numbers}: {read.spans_label(family.vehicles)}"
   })
 }
 

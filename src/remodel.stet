@@ -3,9 +3,11 @@ import ./bands
 import ./exports
 import ./families
 import ./loops
+import ./mechanics_list { mechanics_list }
 import ./reading
 import ./sheets { Sheet }
 import ./stock
+import ./substitutions { substitutions_in }
 
 pub data Remodeled { files: Map<Text, Text>, summary: Text }
 
@@ -15,12 +17,14 @@ pub fn remodel(texts: Map<Sheet, Text>) -> Remodeled {
   loops.refuse_loops(book, year_bands)
   catalog = families.catalog_of(book, year_bands)
   on_hand = stock.on_hand(book)
+  substitutions = substitutions_in(book, year_bands, catalog)
 
   var files = Map<Text, Text>()
   files["families.csv"] = exports.members(book, catalog)
   files["family_vehicles.csv"] = exports.vehicles(book, catalog)
   files["kit_contents.csv"] = exports.kit_contents(catalog)
   files["opening_stock.csv"] = exports.opening_stock(book, catalog, on_hand)
+  files["mechanics_list.txt"] = mechanics_list(book, catalog, substitutions, on_hand)
 
   summary = """
     Parts:          {book.parts.size}

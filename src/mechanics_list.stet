@@ -1,0 +1,85 @@
+// Words the list that a mechanic looks in when the part that's needed isn't on the shelf.
+import ./book { Book, Span }
+import ./families { Catalog, FamilyId, family_code }
+import ./substitutions { Substitution, Substitutions }
+
+const heading = """
+  MECHANIC'S LIST
+  Parts of one family swap freely. These are the other ways to get a job done.
+  Use a substitute only on the vehicles shown. Stock is as it was at the opening count.
+  """
+
+// What's needed to describe a family.
+type Shelves { book: read Book, catalog: read Catalog, stock: SideTable<FamilyId, i128> }
+
+// One way to meet a need, from the stock of `source`.
+data Option { source: FamilyId, text: Text }
+
+pub fn mechanics_list(
+  book: Book,
+  catalog: Catalog,
+  substitutions: Substitutions,
+  on_hand: [i128],
+) -> Text {
+  stock = SideTable<FamilyId, i128>.filled_by(
+    catalog.families,
+    family => family.parts.sum(part => on_hand[Int(part)]),
+  )
+  shelves = Shelves { book, catalog, stock }
+
+  var options = SideTable<FamilyId, List<Option>>.filled(catalog.families, [])
+  for id: FamilyId, family in catalog.families {
+    for source, substitution in substitutions[id] {
+      options[id].push(Option { source, text: shelves.advice_to_fit(source, id, substitution) })
+    }
+
+    for content in family.contents {
+      text = shelves.advice_to_open(id, content.quantity)
+      options[content.family].push(Option { source: id, text })
+    }
+  }
+
+  var list = "{heading}\n"
+  for id: FamilyId, _ in catalog.families {
+    if options[id].is_empty() { continue }
+    list.add("\nNeed {shelves.describe(id)}\n")
+    options[id].sort_by(option => (shelves.stock[option.source] == 0, Int(option.source)))
+    for option in options[id] { list.add(option.text) }
+  }
+
+  list
+}
+
+fn Shelves.advice_to_fit(
+  self,
+  source: FamilyId,
+  needed: FamilyId,
+  substitution: Substitution,
+) -> Text {
+  var text = "  Fit {@describe(source)}\n"
+  text.add(@vehicle_line("one way only", substitution.one_way))
+  text.add(@vehicle_line("either way", substitution.either_way))
+  wanted = @catalog.families[needed].contents
+  if not wanted.is_empty() and wanted != @catalog.families[source].contents {
+    text.add("    the kits' contents differ, so check that it has what the job needs\n")
+  }
+
+  text
+}
+
+fn Shelves.advice_to_open(self, kit: FamilyId, quantity: i128) -> Text {
+  "  Open {@describe(kit)}\n    each holds {quantity}: book the kit out, and all its contents in\n"
+}
+
+fn Shelves.vehicle_line(self, way: Str, spans: [Span]) -> Text {
+  if spans.is_empty() { "" } else { "    {way}: {@book.spans_label(spans)}\n" }
+}
+
+fn Shelves.describe(self, id: FamilyId) -> Text {
+  parts = @catalog.families[id].parts
+  first = @book.parts[parts[0]]
+  kind = if first.is_kit() { "kit " } else { "" }
+  numbers = parts.map(part => "{@book.parts[part].number}").join(" or ")
+  description = if first.description.is_empty() { "" } else { " ({first.description})" }
+  "{kind}{family_code(id)}: {numbers}{description}, {@stock[id]} in stock"
+}

@@ -1,0 +1,67 @@
+import ./remodel
+import ./samples { Sample }
+
+// The list's lines, without the heading and the blank ones.
+fn list_for(sample: Sample) -> List<Text> {
+  text = remodel.remodel(sample.texts()).files["mechanics_list.txt"]
+  text.trim_prefix(heading).lines().filter(line => not line.is_empty()).map(line => "{line}")
+}
+
+test "a chain is followed to its end, one way, with what's in stock first" {
+  sample = Sample {
+    parts: ["A,Pads", "B,", "C,", "D,Copy pads"],
+    fits: ["A,fits,Hiace,,", "C,does not fit,Hiace,2010,2010"],
+    replacements: ["B,replaces,A,,,", "C,replaces,B,,,", "D,same as,A,,,"],
+    stock: ["A,1", "D,2", "C,6"],
+  }
+
+  expect list_for(sample) == [
+    "Need F0001: A or D (Pads), 3 in stock",
+    "  Fit F0003: C, 6 in stock",
+    "    one way only: Hiace 2005-2009, Hiace 2011-2015",
+    "  Fit F0002: B, 0 in stock",
+    "    one way only: Hiace 2005-2015",
+    "Need F0002: B, 0 in stock",
+    "  Fit F0003: C, 6 in stock",
+    "    one way only: Hiace 2005-2009, Hiace 2011-2015",
+  ]
+}
+
+test "years are divided where a swap works both ways" {
+  sample = Sample {
+    fits: ["A,fits,Hiace,,"],
+    replacements: ["B,replaces,A,,,", "A,replaces,B,Hiace,,2007"],
+  }
+
+  expect list_for(sample) == [
+    "Need F0001: A, 0 in stock",
+    "  Fit F0002: B, 0 in stock",
+    "    one way only: Hiace 2008-2015",
+    "    either way: Hiace 2005-2007",
+    "Need F0002: B, 0 in stock",
+    "  Fit F0001: A, 0 in stock",
+    "    either way: Hiace 2005-2007",
+  ]
+}
+
+test "a kit can be opened, or fitted for another with a warning" {
+  sample = Sample {
+    fits: ["C,fits,Hiace,,"],
+    replacements: ["D,replaces,C,,,"],
+    kits: ["C,A,4", "D,B,1"],
+    stock: ["C,2"],
+  }
+
+  expect list_for(sample) == [
+    "Need F0001: A, 0 in stock",
+    "  Open kit F0003: C, 2 in stock",
+    "    each holds 4: book the kit out, and all its contents in",
+    "Need F0002: B, 0 in stock",
+    "  Open kit F0004: D, 0 in stock",
+    "    each holds 1: book the kit out, and all its contents in",
+    "Need kit F0003: C, 2 in stock",
+    "  Fit kit F0004: D, 0 in stock",
+    "    one way only: Hiace 2005-2015",
+    "    the kits' contents differ, so check that it has what the job needs",
+  ]
+}
