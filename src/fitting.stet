@@ -49,7 +49,7 @@ pub fn parts_that_fit(book: Book, at: ModelYear) -> List<PartId> {
 }
 
 // Returns the parts that are noted not to fit, and every kit that holds one.
-fn ruled_out(book: Book, at: ModelYear) -> Set<PartId> {
+pub fn ruled_out(book: Book, at: ModelYear) -> Set<PartId> {
   claim every note in book.vehicles[at.vehicle].misfits {
     if note.years.first <= at.year <= note.years.last { result.has(note.part) }
   }

@@ -27,8 +27,8 @@ fn lines_of(path: Str) -> List<Text> {
 
 test "a book becomes families, their vehicles, kit contents and opening stock" with scenarios {
   with_book(() => {
-    expect run_command("book out")
-      == CommandResult { stdout: "Parts:          4\nFamilies:       3\nOpening stock:  9\n" }
+    stdout = "Parts:          4\nFamilies:       3\nOpening stock:  9\nQueries:        0\n"
+    expect run_command("book out") == CommandResult { stdout }
     expect lines_of("out/families.csv") == [
       "family,kind,part,description",
       "F0001,loose,A,\"Pump, genuine\"",

@@ -1,0 +1,84 @@
+// Lists the places where the book was read cautiously, so that the yard can fill in what it knows.
+import ./bands { Band }
+import ./book { Book, PartId, Span }
+import ./families { Catalog }
+import ./fitting
+import ./sheets { Sheet }
+
+// A row that ties `part` to `other`, on vehicles where only `other` is known to fit.
+data Gap { line: Int, part: PartId, other: PartId }
+
+pub fn queries(book: Book, bands: [Band], catalog: Catalog) -> List<Text> {
+  unfitted_parts(book, catalog)
+    + rows_set_aside(book)
+    + replacement_gaps(book, bands)
+    + kit_gaps(book, bands)
+}
+
+fn unfitted_parts(book: Book, catalog: Catalog) -> List<Text> {
+  book.part_ids()
+    .filter(part => catalog.families[catalog.family_of(part)].vehicles.is_empty())
+    .map(
+      part => "{book.parts[part].number} isn't known to fit any vehicle, so it's in a family alone"
+    )
+}
+
+fn rows_set_aside(book: Book) -> List<Text> {
+  book.set_aside.map(row => {
+    (loose, kit) = (book.parts[row.loose].number, book.parts[row.kit].number)
+    Sheet.replacements.remark(
+      row.line,
+      "{loose} is a loose part, so it isn't offered for the kit {kit}",
+    )
+  })
+}
+
+fn replacement_gaps(book: Book, bands: [Band]) -> List<Text> {
+  var gaps = Map<Gap, List<Span>>()
+  for band in bands {
+    at = band.first_year()
+    fits = Set.of(band.parts())
+    barred = fitting.ruled_out(book, at)
+    for other in fits {
+      for row in book.parts[other].substitutes {
+        if row.holds_on(at) and not fits.has(row.part) and not barred.has(row.part) {
+          add_gap(edit gaps, Gap { line: row.line, part: row.part, other }, band.span)
+        }
+      }
+    }
+  }
+
+  describe_gaps(book, :replacements, gaps, (part, other) => "{part} isn't offered for {other}")
+}
+
+fn kit_gaps(book: Book, bands: [Band]) -> List<Text> {
+  var gaps = Map<Gap, List<Span>>()
+  for band in bands {
+    fits = Set.of(band.parts())
+    for kit in fits {
+      for part, packed in book.parts[kit].contents {
+        if book.parts[part].has_own_fits and not fits.has(part) {
+          add_gap(edit gaps, Gap { line: packed.line, part, other: kit }, band.span)
+        }
+      }
+    }
+  }
+
+  describe_gaps(book, :kits, gaps, (part, kit) => "{part} would be fitted with the kit {kit}")
+}
+
+fn add_gap(edit gaps: Map<Gap, List<Span>>, gap: Gap, span: Span) {
+  book.add_span(edit gaps.get_or_insert(gap, []), span)
+}
+
+fn describe_gaps(
+  book: Book,
+  sheet: Sheet,
+  gaps: Map<Gap, List<Span>>,
+  effect: fn(Str, Str) -> Text,
+) -> List<Text> {
+  gaps.keys().sorted_by(gap => gap.line).map(gap => {
+    what = effect(book.parts[gap.part].number, book.parts[gap.other].number)
+    sheet.remark(gap.line, "{what} on {book.spans_label(gaps[gap])}, which its fits leave out")
+  })
+}
