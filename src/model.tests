@@ -1,0 +1,162 @@
+// A slow, plain model of the rules, on small random books. It works one year at a time, and calls
+// none of the program's code.
+import random
+import ./samples { Sample }
+
+pub const part_count = 6
+pub const vehicle_count = 2
+const first_year = 2001
+const last_year = 2004
+
+pub data Slot { vehicle: Int, year: Int }
+data Scope { vehicle: Int, from: Int, to: Int }
+data Note { part: Int, fits: Bool, scope: Scope }
+data Link { part: Int, other: Int, is_mutual: Bool, scope: Scope? }
+data Holding { kit: Int, part: Int, quantity: Int }
+
+pub type Model {
+  notes: List<Note> = [],
+  links: List<Link> = [],
+  holdings: List<Holding> = [],
+  stock: List<(Int, Int)> = [],
+}
+
+pub fn all_parts() -> List<Int> { List.filled_by(part_count, part => part) }
+
+pub fn all_slots() -> List<Slot> {
+  var slots = List<Slot>()
+  for vehicle in 0..vehicle_count {
+    for year in first_year..=last_year { slots.push(Slot { vehicle, year }) }
+  }
+
+  slots
+}
+
+fn random_scope(edit rng: random.Rng) -> Scope {
+  from = if rng.chance(0.5) { first_year } else { rng.between(first_year, last_year) }
+  Scope { vehicle: rng.below(vehicle_count), from, to: rng.between(from, last_year) }
+}
+
+pub fn random_model(seed: u64) -> Model {
+  var rng = random.new(seed), model = Model {}
+  for _ in 0..rng.between(1, 7) {
+    model.notes.push(Note {
+      part: rng.below(part_count),
+      fits: rng.chance(0.8),
+      scope: random_scope(edit rng),
+    })
+  }
+
+  for _ in 0..rng.below(10) {
+    part = rng.below(part_count)
+    other = (part + rng.between(1, part_count - 1)) % part_count
+    scope: Scope? = if rng.chance(0.3) { random_scope(edit rng) } else { none }
+    model.links.push(Link { part, other, is_mutual: rng.chance(0.6), scope })
+  }
+
+  // A kit holds only later parts, so none is inside itself.
+  for kit in 0..rng.below(4) {
+    for part in kit + 1..part_count {
+      if rng.chance(if part == part_count - 1 { 0.7 } else { 0.2 }) {
+        model.holdings.push(Holding { kit, part, quantity: rng.between(1, 2) })
+      }
+    }
+  }
+
+  for _ in 0..rng.below(8) { model.stock.push((rng.below(part_count), rng.below(50))) }
+  model
+}
+
+fn Scope.cells(self) -> Text { "V{@vehicle},{@from},{@to}" }
+fn Scope.has(self, slot: Slot) -> Bool { slot.vehicle == @vehicle and @from <= slot.year <= @to }
+
+pub fn Model.sample(self) -> Sample {
+  Sample {
+    vehicles: List.filled_by(vehicle_count, vehicle => "V{vehicle},{first_year},{last_year}"),
+    parts: all_parts().map(part => "P{part},"),
+    fits: @notes.map(note => {
+      "P{note.part},{if note.fits { "fits" } else { "does not fit" }},{note.scope.cells()}"
+    }),
+    replacements: @links.map(link => {
+      relation = if link.is_mutual { "same as" } else { "replaces" }
+      "P{link.part},{relation},P{link.other},{link.scope.map(scope => scope.cells()) else ",,"}"
+    }),
+    kits: @holdings.map(holding => "P{holding.kit},P{holding.part},{holding.quantity}"),
+    stock: @stock.map(((part, count)) => "P{part},{count}"),
+  }
+}
+
+pub fn Model.is_kit(self, part: Int) -> Bool { @holdings.any(holding => holding.kit == part) }
+
+pub fn Model.count_of(self, part: Int) -> Int {
+  @stock.filter(row => row.0 == part).sum(row => row.1)
+}
+
+fn Model.row_says(self, a: Int, b: Int, slot: Slot) -> Bool {
+  if @is_kit(b) and not @is_kit(a) { return false }
+  @links.any(link => {
+    names_them =
+      (link.part, link.other) == (a, b) or (link.is_mutual and (link.part, link.other) == (b, a))
+    names_them and (link.scope.map(scope => scope.has(slot)) else true)
+  })
+}
+
+fn Model.is_barred(self, part: Int, slot: Slot) -> Bool {
+  @notes.any(note => note.part == part and not note.fits and note.scope.has(slot))
+    or @holdings.any(holding => holding.kit == part and @is_barred(holding.part, slot))
+}
+
+// For one slot, `can[a][b]` says whether a can replace b. So `can[a][a]` says whether a fits.
+pub type Answers = List<List<Bool>>
+
+pub fn Model.answers(self, slot: Slot) -> Answers {
+  parts = all_parts()
+  var fits = List.filled(part_count, false)
+  for _ in parts {
+    for part in parts {
+      own = @notes.filter(note => note.part == part and note.fits)
+      is_supported = own.any(note => note.scope.has(slot))
+        or (own.is_empty() and parts.any(older => fits[older] and @row_says(part, older, slot)))
+      fits[part] = is_supported and not @is_barred(part, slot)
+    }
+  }
+
+  var can =
+    parts.map(a => parts.map(b => fits[a] and fits[b] and (a == b or @row_says(a, b, slot))))
+  for via in parts {
+    for a in parts {
+      for b in parts { can[a][b] = can[a][b] or (can[a][via] and can[via][b]) }
+    }
+  }
+
+  can
+}
+
+pub fn Model.contradicts_itself(self) -> Bool {
+  all_slots().any(slot => {
+    can = @answers(slot)
+    all_parts().any(
+      a => all_parts().any(b => @row_says(a, b, slot) and not @row_says(b, a, slot) and can[b][a])
+    )
+  })
+}
+
+// `answers` has an entry for each slot.
+pub fn Model.are_family(self, a: Int, b: Int, answers: [Answers]) -> Bool {
+  if a == b { return true }
+  answers.any(can => can[a][a])
+    and answers.all(can => (can[a][b] and can[b][a]) or not (can[a][a] or can[b][b]))
+    and @holdings
+      .filter(holding => holding.kit == a or holding.kit == b)
+      .all(holding => { holding.part != a and holding.part != b })
+    and @holdings.filter(holding => holding.kit == a or holding.kit == b).all(holding => {
+      @amount_like(a, holding.part, answers) == @amount_like(b, holding.part, answers)
+    })
+}
+
+// How many pieces the kit holds from the family of `part`.
+pub fn Model.amount_like(self, kit: Int, part: Int, answers: [Answers]) -> Int {
+  @holdings
+    .filter(holding => holding.kit == kit and @are_family(holding.part, part, answers))
+    .sum(holding => holding.quantity)
+}
