@@ -1,0 +1,79 @@
+#!/usr/bin/env python3
+"""Runs the built program on books far larger, and more lopsided, than a yard's."""
+import csv
+import os
+import random
+import subprocess
+import time
+
+HEADERS = {
+    "vehicles": "vehicle,from,to",
+    "parts": "part,description",
+    "fits": "part,fit,vehicle,from,to",
+    "replacements": "part,relation,other,vehicle,from,to",
+    "kits": "kit,part,quantity",
+    "stock": "part,count",
+}
+
+
+def rows_of(name, file):
+    with open(f"{name}-out/{file}", newline="") as text:
+        return list(csv.DictReader(text))
+
+
+def remodel(name, part_count, **sheets):
+    """Runs the program, checks the stock, and returns the number of families."""
+    counts = {f"P{part}": part % 17 for part in range(part_count)}
+    sheets["vehicles"] = [f"V{vehicle},1990,2027" for vehicle in range(60)]
+    sheets["parts"] = [f"{part},A part" for part in counts]
+    sheets["stock"] = [f"{part},{count}" for part, count in counts.items()]
+    os.mkdir(name)
+    for sheet, header in HEADERS.items():
+        with open(f"{name}/{sheet}.csv", "w") as file:
+            file.write("\n".join([header, *sheets.get(sheet, [])]))
+
+    start = time.monotonic()
+    subprocess.run([os.environ["PROGRAM"], name, f"{name}-out"], check=True, timeout=120)
+    print(f"{name}: {time.monotonic() - start:.1f} s")
+
+    stock = rows_of(name, "opening_stock.csv")
+    assert sorted((row["part"], int(row["count"])) for row in stock) == sorted(counts.items())
+    return len({row["family"] for row in stock})
+
+
+def wide_book():
+    """Each five parts are an original, its copy, two later numbers and a kit."""
+    rng = random.Random(1)
+    fits, replacements, kits = [], [], []
+    for first in range(0, 100_000, 5):
+        original, copy, later, latest, kit = (f"P{first + i}" for i in range(5))
+        for vehicle in rng.sample(range(60), 3):
+            year = rng.randint(1990, 2012)
+            fits.append(f"{original},fits,V{vehicle},{year},{year + rng.randint(5, 15)}")
+        fits.append(f"{latest},does not fit,V{vehicle},{year + 2},{year + 3}")
+        replacements += [
+            f"{copy},same as,{original},,,",
+            f"{later},replaces,{original},,,",
+            f"{latest},replaces,{later},,,",
+            f"{kit},replaces,{later},,,",
+        ]
+        kits.append(f"{kit},{later},2")
+    assert remodel("wide", 100_000, fits=fits, replacements=replacements, kits=kits) == 80_000
+
+
+def lopsided_books():
+    fits = ["P0,fits,V0,,"]
+    copies = [f"P{part},same as,P0,,," for part in range(1, 50_000)]
+    assert remodel("copies", 50_000, fits=fits, replacements=copies) == 1
+
+    nested = [f"P{part},P{part + 1},1000" for part in range(49_999)]
+    assert remodel("nested", 50_000, fits=fits, kits=nested) == 50_000
+
+    chain = [f"P{part + 1},replaces,P{part},,," for part in range(499)]
+    assert remodel("chain", 500, fits=fits, replacements=chain) == 500
+    with open("chain-out/mechanics_list.txt") as text:
+        assert text.read().count("one way only") == 500 * 499 // 2
+
+
+wide_book()
+lopsided_books()
