@@ -23,7 +23,8 @@ pub fn refuse_loops(book: Book, bands: [Band]) {
         Sheet.replacements.remark(
           line,
           "{links.number(book, newer)} replaces {links.number(book, older)} one way only, "
-            + "but on {book.span_label(band.span)} {links.chain(book, older, newer)}",
+            + "but on {book.span_label(band.span)} other rows lead back: "
+            + "{links.chain(book, older, newer)}",
         )
       })
     }

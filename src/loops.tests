@@ -8,14 +8,14 @@ fn loops_in(replacements: List<Text>) -> List<Text> {
 
 test "a copy of both an old part and its replacement is refused, once" {
   expect loops_in(["B,replaces,A,,,", "C,same as,A,,,", "C,same as,B,,,"]) == [
-    "replacements.csv:2: B replaces A one way only, but on Hiace 2005-2015 "
+    "replacements.csv:2: B replaces A one way only, but on Hiace 2005-2015 other rows lead back: "
       + "A replaces C (line 3) and C replaces B (line 4)",
   ]
 }
 
 test "a ring of one-way replacements is refused" {
   expect loops_in(["B,replaces,A,,,", "C,replaces,B,,,", "A,replaces,C,Caravan,2012,"]) == [
-    "replacements.csv:2: B replaces A one way only, but on Caravan 2012 "
+    "replacements.csv:2: B replaces A one way only, but on Caravan 2012 other rows lead back: "
       + "A replaces C (line 4) and C replaces B (line 3)",
   ]
 }
