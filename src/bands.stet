@@ -16,6 +16,10 @@ pub fn Band.parts(self) -> List<PartId> { @groups.flat_map(group => group) }
 
 // The bands are in order of vehicle, and then of year.
 pub fn bands_of(book: Book) -> List<Band> {
+  claim every band in result {
+    every group in band.groups { swaps.is_joined(book, group, band.first_year()) }
+  }
+
   restrictions = book.parts
     .flat_map(part => part.substitutes.filter_map(substitute => substitute.only_on))
     .group_by(span => span.vehicle)
