@@ -78,7 +78,6 @@ pub fn catalog_of(book: Book, bands: [Band]) -> Catalog {
       invariant every family in catalog.families { is_one_kind(book, family.parts) }
 
       prove every part in parts { is_identity_of(identity, book, seats, part) }
-      prove every part in parts { are_seats_of(bands, part, identity.seats) }
       prove every a in parts {
         every b in parts {
           a == b or (always_swap(bands, a, b) and fits_something(bands, a))
@@ -166,11 +165,7 @@ fn seats_by_part(book: Book, bands: [Band]) -> Seats {
 
   var seats = SideTable<PartId, List<Seat>>.filled(book.parts, [])
   for band_at, band in bands {
-    invariant holds_seats_before(bands, seats, band_at, 0, [])
-
     for group_at, group in band.groups {
-      invariant holds_seats_before(bands, seats, band_at, group_at, [])
-
       for at, part in group {
         invariant holds_seats_before(bands, seats, band_at, group_at, group[..at])
 
@@ -216,8 +211,6 @@ proof fn same_seats_always_swap(bands: [Band], a: PartId, b: PartId, seats: [Sea
         and seats.has(seat) == is_seated(bands, b, band, group)
     }
   }
-
-  prove if seats.size > 0 { seats.has(seats[0]) }
 }
 
 fn vehicles_of(seats: [Seat], bands: [Band]) -> List<Span> {
