@@ -25,3 +25,23 @@ SPEC.md is a brief, so each of these was decided here, on the side of claiming l
 5. The mechanic's list has every substitution between families that the book supports, and never
    turns a one-way replacement around.
 6. A run writes all of its files or none, and never overwrites anything.
+
+## Other rules
+- Part numbers and vehicle names match whatever their case, and runs of spaces count as one.
+  Punctuation counts, so 04465-26420 and 0446526420 are different parts.
+- A part or a vehicle that isn't listed, or is listed twice, is a mistake. So are an unknown column,
+  a control character, a year outside its vehicle's, and a kit that's inside itself.
+- Mistakes are reported in rounds: vehicles and parts, the other sheets, kits inside themselves, and
+  then loops. Mending one round may uncover the next.
+- Several stock rows for one part are added up. A part with none opens at 0. Counts are whole and
+  not negative.
+- Opposite `replaces` rows mean the same as one `same as` row, on the years that both cover.
+- A kit doesn't fit where anything inside it has a `does not fit` row. Otherwise, being packed
+  together passes no vehicles between a kit and its contents.
+- A part that fits no vehicle keeps its stock, in a family of its own.
+- Families are numbered in the order of parts.csv, with each kit after all the loose parts and its
+  own contents. So the codes can change when the book does, and a run's files belong together.
+- The mechanic's list includes substitutes that are out of stock, after those that are in stock. For
+  kits inside kits, it shows one level at a time.
+- The CSV files are for a program to import, so cells aren't escaped against a spreadsheet's
+  formulas.
