@@ -4,9 +4,6 @@ import random
 import ./samples { Sample }
 
 pub const part_count = 6
-pub const vehicle_count = 2
-const first_year = 2001
-const last_year = 2004
 
 pub data Slot { vehicle: Int, year: Int }
 data Scope { vehicle: Int, from: Int, to: Int }
@@ -15,6 +12,7 @@ data Link { part: Int, other: Int, is_mutual: Bool, scope: Scope? }
 data Holding { kit: Int, part: Int, quantity: Int }
 
 pub type Model {
+  vehicles: List<Scope> = [],
   notes: List<Note> = [],
   links: List<Link> = [],
   holdings: List<Holding> = [],
@@ -23,46 +21,54 @@ pub type Model {
 
 pub fn all_parts() -> List<Int> { List.filled_by(part_count, part => part) }
 
-pub fn all_slots() -> List<Slot> {
+pub fn Model.slots(self) -> List<Slot> {
   var slots = List<Slot>()
-  for vehicle in 0..vehicle_count {
-    for year in first_year..=last_year { slots.push(Slot { vehicle, year }) }
+  for whole in @vehicles {
+    for year in whole.from..=whole.to { slots.push(Slot { vehicle: whole.vehicle, year }) }
   }
 
   slots
 }
 
-fn random_scope(edit rng: random.Rng) -> Scope {
-  from = if rng.chance(0.5) { first_year } else { rng.between(first_year, last_year) }
-  Scope { vehicle: rng.below(vehicle_count), from, to: rng.between(from, last_year) }
+fn Model.random_scope(self, edit rng: random.Rng) -> Scope {
+  whole = @vehicles[rng.below(@vehicles.size)]
+  from = if rng.chance(0.5) { whole.from } else { rng.between(whole.from, whole.to) }
+  Scope { vehicle: whole.vehicle, from, to: rng.between(from, whole.to) }
 }
 
 pub fn random_model(seed: u64) -> Model {
   var rng = random.new(seed), model = Model {}
+
+  // One vehicle's years may overlap another's, follow straight on from them or come before them.
+  for vehicle in 0..rng.between(2, 3) {
+    from = rng.between(2001, 2005)
+    model.vehicles.push(Scope { vehicle, from, to: from + rng.below(5) })
+  }
+
   for _ in 0..rng.between(1, 7) {
-    model.notes.push(Note {
-      part: rng.below(part_count),
-      fits: rng.chance(0.8),
-      scope: random_scope(edit rng),
-    })
+    scope = model.random_scope(edit rng)
+    model.notes.push(Note { part: rng.below(part_count), fits: rng.chance(0.8), scope })
   }
 
   for _ in 0..rng.below(10) {
     part = rng.below(part_count)
     other = (part + rng.between(1, part_count - 1)) % part_count
-    scope: Scope? = if rng.chance(0.3) { random_scope(edit rng) } else { none }
+    scope: Scope? = if rng.chance(0.3) { model.random_scope(edit rng) } else { none }
     model.links.push(Link { part, other, is_mutual: rng.chance(0.6), scope })
   }
 
-  // A kit holds only later parts, so none is inside itself.
-  for kit in 0..rng.below(4) {
-    for part in kit + 1..part_count {
-      if rng.chance(if part == part_count - 1 { 0.7 } else { 0.2 }) {
+  // A kit holds only parts that are later in this order, so none is inside itself.
+  var order = all_parts()
+  rng.shuffle(edit order)
+  for at, kit in order[..rng.below(4)] {
+    for part in order[at + 1..] {
+      if rng.chance(if part == order.last() { 0.7 } else { 0.2 }) {
         model.holdings.push(Holding { kit, part, quantity: rng.between(1, 2) })
       }
     }
   }
 
+  rng.shuffle(edit model.holdings)
   for _ in 0..rng.below(8) { model.stock.push((rng.below(part_count), rng.below(50))) }
   model
 }
@@ -70,16 +76,24 @@ pub fn random_model(seed: u64) -> Model {
 fn Scope.cells(self) -> Text { "V{@vehicle},{@from},{@to}" }
 fn Scope.has(self, slot: Slot) -> Bool { slot.vehicle == @vehicle and @from <= slot.year <= @to }
 
+// Half of the years that could be left empty are.
+fn Model.cells_of(self, scope: Scope) -> Text {
+  whole = @vehicles[scope.vehicle]
+  from = if scope.from == whole.from and scope.from % 2 == 0 { "" } else { "{scope.from}" }
+  to = if scope.to == whole.to and scope.to % 2 == 0 { "" } else { "{scope.to}" }
+  "V{scope.vehicle},{from},{to}"
+}
+
 pub fn Model.sample(self) -> Sample {
   Sample {
-    vehicles: List.filled_by(vehicle_count, vehicle => "V{vehicle},{first_year},{last_year}"),
+    vehicles: @vehicles.map(whole => whole.cells()),
     parts: all_parts().map(part => "P{part},"),
     fits: @notes.map(note => {
-      "P{note.part},{if note.fits { "fits" } else { "does not fit" }},{note.scope.cells()}"
+      "P{note.part},{if note.fits { "fits" } else { "does not fit" }},{@cells_of(note.scope)}"
     }),
     replacements: @links.map(link => {
       relation = if link.is_mutual { "same as" } else { "replaces" }
-      "P{link.part},{relation},P{link.other},{link.scope.map(scope => scope.cells()) else ",,"}"
+      "P{link.part},{relation},P{link.other},{link.scope.map(scope => @cells_of(scope)) else ",,"}"
     }),
     kits: @holdings.map(holding => "P{holding.kit},P{holding.part},{holding.quantity}"),
     stock: @stock.map(((part, count)) => "P{part},{count}"),
@@ -133,7 +147,7 @@ pub fn Model.answers(self, slot: Slot) -> Answers {
 }
 
 pub fn Model.contradicts_itself(self) -> Bool {
-  all_slots().any(slot => {
+  @slots().any(slot => {
     can = @answers(slot)
     all_parts().any(
       a => all_parts().any(b => @row_says(a, b, slot) and not @row_says(b, a, slot) and can[b][a])

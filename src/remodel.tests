@@ -1,6 +1,6 @@
 // Compares the files that are written with the model's answers.
 import tasks
-import ./model { Slot, all_parts, all_slots, random_model }
+import ./model { Slot, all_parts, random_model }
 
 fn rows_of(file: Str) -> List<List<Text>> {
   file.lines()[1..].map(line => line.split(',').map(cell => "{cell}"))
@@ -53,7 +53,7 @@ fn compare_with_model(seed: u64) -> Set<Met> {
   }
 
   files = remodel(expected.sample().texts()).files
-  slots = all_slots()
+  slots = expected.slots()
   answers = slots.map(slot => expected.answers(slot))
   members = rows_of(files["families.csv"]).sorted_by(row => number_in(row[2]))
   expect members.map(row => number_in(row[2])) == all_parts()
