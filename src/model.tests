@@ -6,12 +6,12 @@ import ./samples { Sample }
 pub const part_count = 6
 
 pub data Slot { vehicle: Int, year: Int }
-data Scope { vehicle: Int, from: Int, to: Int }
-data Note { part: Int, fits: Bool, scope: Scope }
-data Link { part: Int, other: Int, is_mutual: Bool, scope: Scope? }
-data Holding { kit: Int, part: Int, quantity: Int }
+pub data Scope { vehicle: Int, from: Int, to: Int }
+pub data Note { part: Int, fits: Bool, scope: Scope }
+pub data Link { part: Int, other: Int, is_mutual: Bool, scope: Scope? }
+pub data Holding { kit: Int, part: Int, quantity: Int }
 
-pub type Model {
+pub data Model {
   vehicles: List<Scope> = [],
   notes: List<Note> = [],
   links: List<Link> = [],
@@ -20,6 +20,10 @@ pub type Model {
 }
 
 pub fn all_parts() -> List<Int> { List.filled_by(part_count, part => part) }
+
+pub fn description_of(part: Int) -> Text {
+  if part % 2 == 0 { "Item {part}" } else { "" }
+}
 
 pub fn Model.slots(self) -> List<Slot> {
   var slots = List<Slot>()
@@ -73,8 +77,11 @@ pub fn random_model(seed: u64) -> Model {
   model
 }
 
-fn Scope.cells(self) -> Text { "V{@vehicle},{@from},{@to}" }
-fn Scope.has(self, slot: Slot) -> Bool { slot.vehicle == @vehicle and @from <= slot.year <= @to }
+pub fn Scope.cells(self) -> Text { "V{@vehicle},{@from},{@to}" }
+
+pub fn Scope.has(self, slot: Slot) -> Bool {
+  slot.vehicle == @vehicle and @from <= slot.year <= @to
+}
 
 // Half of the years that could be left empty are.
 fn Model.cells_of(self, scope: Scope) -> Text {
@@ -87,7 +94,7 @@ fn Model.cells_of(self, scope: Scope) -> Text {
 pub fn Model.sample(self) -> Sample {
   Sample {
     vehicles: @vehicles.map(whole => whole.cells()),
-    parts: all_parts().map(part => "P{part},"),
+    parts: all_parts().map(part => "P{part},{description_of(part)}"),
     fits: @notes.map(note => {
       "P{note.part},{if note.fits { "fits" } else { "does not fit" }},{@cells_of(note.scope)}"
     }),
@@ -102,20 +109,28 @@ pub fn Model.sample(self) -> Sample {
 
 pub fn Model.is_kit(self, part: Int) -> Bool { @holdings.any(holding => holding.kit == part) }
 
+pub fn Model.depth_of(self, part: Int) -> Int {
+  held = @holdings.filter(holding => holding.kit == part)
+  held.map(holding => @depth_of(holding.part) + 1).max() else 0
+}
+
 pub fn Model.count_of(self, part: Int) -> Int {
   @stock.filter(row => row.0 == part).sum(row => row.1)
 }
 
-fn Model.row_says(self, a: Int, b: Int, slot: Slot) -> Bool {
-  if @is_kit(b) and not @is_kit(a) { return false }
-  @links.any(link => {
-    names_them =
-      (link.part, link.other) == (a, b) or (link.is_mutual and (link.part, link.other) == (b, a))
-    names_them and (link.scope.map(scope => scope.has(slot)) else true)
-  })
+// Each pair is a part, and the one that the row says it replaces.
+pub fn Link.directions(self) -> List<(Int, Int)> {
+  if @is_mutual { [(@part, @other), (@other, @part)] } else { [(@part, @other)] }
 }
 
-fn Model.is_barred(self, part: Int, slot: Slot) -> Bool {
+pub fn Link.holds_on(self, slot: Slot) -> Bool { @scope.map(scope => scope.has(slot)) else true }
+
+fn Model.row_says(self, a: Int, b: Int, slot: Slot) -> Bool {
+  if @is_kit(b) and not @is_kit(a) { return false }
+  @links.any(link => link.holds_on(slot) and link.directions().has((a, b)))
+}
+
+pub fn Model.is_barred(self, part: Int, slot: Slot) -> Bool {
   @notes.any(note => note.part == part and not note.fits and note.scope.has(slot))
     or @holdings.any(holding => holding.kit == part and @is_barred(holding.part, slot))
 }
@@ -146,13 +161,20 @@ pub fn Model.answers(self, slot: Slot) -> Answers {
   can
 }
 
-pub fn Model.contradicts_itself(self) -> Bool {
-  @slots().any(slot => {
+// The lines of the one-way rows that a chain leads back against.
+pub fn Model.contradicted_lines(self) -> Set<Int> {
+  var lines = Set<Int>()
+  for slot in @slots() {
     can = @answers(slot)
-    all_parts().any(
-      a => all_parts().any(b => @row_says(a, b, slot) and not @row_says(b, a, slot) and can[b][a])
-    )
-  })
+    for at, link in @links {
+      for (a, b) in link.directions() {
+        is_one_way = link.holds_on(slot) and @row_says(a, b, slot) and not @row_says(b, a, slot)
+        if is_one_way and can[b][a] { lines.add(at + 2) }
+      }
+    }
+  }
+
+  lines
 }
 
 // `answers` has an entry for each slot.
