@@ -42,8 +42,42 @@ pub data Packed { quantity: Count, line: Int }
 
 pub fn Part.is_kit(self) -> Bool { not @contents.is_empty() }
 
+pub spec fn has_any_fit_row(book: Book, part: PartId) -> Bool {
+  any vehicle in book.vehicles {
+    any note in vehicle.fits { note.part == part }
+  }
+}
+
+pub spec fn holds(book: Book, kit: PartId, part: PartId) -> Bool {
+  book.parts.get(Int(kit)) is some(listed) and listed.contents.has(part)
+}
+
+// Whether each part's `has_own_fits` and `packed_in` agree with the rows that they're taken from.
+pub spec fn is_cross_referenced(book: Book) -> Bool {
+  every part: PartId {
+    if book.parts.get(Int(part)) is some(listed) {
+      listed.has_own_fits == has_any_fit_row(book, part)
+        and every kit: PartId { listed.packed_in.has(kit) == holds(book, kit, part) }
+    } else {
+      not has_any_fit_row(book, part) and every kit: PartId { not holds(book, kit, part) }
+    }
+  }
+}
+
 // A part that a row of replacements.csv says can stand in for the one that lists it.
 pub data Substitute { part: PartId, only_on: Span?, line: Int }
+
+pub spec fn is_listed_kit(book: Book, part: PartId) -> Bool {
+  book.parts.get(Int(part)) is some(listed) and listed.contents.size > 0
+}
+
+pub spec fn only_kits_replace_kits(book: Book) -> Bool {
+  every needed in book.parts {
+    every row in needed.substitutes {
+      if needed.contents.size > 0 { is_listed_kit(book, row.part) }
+    }
+  }
+}
 
 // Some model years of one vehicle.
 pub data Span { vehicle: VehicleId, years: Years }

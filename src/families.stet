@@ -1,6 +1,6 @@
 // Sorts the parts into families, each of which is fully interchangeable.
 import ./bands { Band }
-import ./book { Book, Part, PartId, Span }
+import ./book { Book, Part, PartId, Span, is_listed_kit }
 
 pub type FamilyId = index of Catalog.families
 
@@ -57,10 +57,6 @@ spec fn is_interchangeable(bands: [Band], parts: [PartId]) -> Bool {
 
 spec fn is_one_kind(book: Book, parts: [PartId]) -> Bool {
   parts.all(part => is_listed_kit(book, part)) or parts.all(part => not is_listed_kit(book, part))
-}
-
-spec fn is_listed_kit(book: Book, part: PartId) -> Bool {
-  book.parts.get(Int(part)) is some(listed) and listed.contents.size > 0
 }
 
 // Loose families come first, in the order of parts.csv, and each kit comes after its contents.

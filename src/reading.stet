@@ -3,7 +3,7 @@ import graph
 import unicode
 import ./book {
   Book, Count, Counted, FitNote, Packed, Part, PartId, SetAside, Span, Substitute, Vehicle,
-  VehicleId,
+  VehicleId, is_cross_referenced, only_kits_replace_kits,
 }
 import ./sheets { Mistake, Refusal, Row, Sheet }
 import ./years { Year, Years }
@@ -14,8 +14,14 @@ type Draft {
   vehicle_ids: Map<Text, VehicleId> = Map(),
   part_ids: Map<Text, PartId> = Map(),
 }
+  claim is_cross_referenced(@book)
+  claim only_kits_replace_kits(@book)
 
 pub fn read_book(texts: Map<Sheet, Text>) -> Book {
+  claim if succeeds {
+    is_cross_referenced(result) and only_kits_replace_kits(result)
+  }
+
   var draft = Draft {}
 
   // The names come first, since one mistake there would be echoed by every row that uses the name.
@@ -27,9 +33,19 @@ pub fn read_book(texts: Map<Sheet, Text>) -> Book {
   draft.book
 }
 
+spec fn has_no_replacements(read: Book) -> Bool {
+  every part in read.parts { part.substitutes.size == 0 }
+}
+
 fn Draft.add_sheets(edit self, chosen: [Sheet], texts: Map<Sheet, Text>) {
+  proved require has_no_replacements(@book)
+  proved require every at, sheet in chosen { sheet != :kits or not chosen[..at].has(:replacements) }
+  claim chosen.has(:replacements) or has_no_replacements(@book)
+
   var mistakes = List<Text>()
-  for sheet in chosen {
+  for at, sheet in chosen {
+    invariant chosen[..at].has(:replacements) or has_no_replacements(@book)
+
     text = texts.get(sheet) else panic("the caller loads every sheet")
     mistakes += sheets.each_row(sheet, text, row => @add_row(sheet, row))
   }
@@ -38,6 +54,9 @@ fn Draft.add_sheets(edit self, chosen: [Sheet], texts: Map<Sheet, Text>) {
 }
 
 fn Draft.add_row(edit self, sheet: Sheet, row: Row) {
+  proved require sheet != :kits or has_no_replacements(@book)
+  claim if sheet != :replacements and has_no_replacements(old @book) { has_no_replacements(@book) }
+
   match sheet {
     :vehicles => @add_vehicle(row)
     :parts => @add_part(row)
@@ -106,6 +125,8 @@ fn Draft.add_substitute(edit self, needed: PartId, substitute: Substitute) {
 }
 
 fn Draft.add_kit_content(edit self, row: Row) {
+  proved require has_no_replacements(@book)
+
   kit = @part_in(row, "kit")
   part = @part_in(row, "part")
   quantity = parse_count(row.filled_cell("quantity"))
