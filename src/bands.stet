@@ -1,5 +1,5 @@
 // Divides each vehicle's model years into bands, within which no row of the book begins or ends.
-import ./book { Book, ModelYear, PartId, Span, VehicleId }
+import ./book { Book, ModelYear, PartId, Span, VehicleId, is_cross_referenced }
 import ./fitting
 import ./swaps
 import ./years
@@ -16,6 +16,7 @@ pub fn Band.parts(self) -> List<PartId> { @groups.flat_map(group => group) }
 
 // The bands are in order of vehicle, and then of year.
 pub fn bands_of(book: Book) -> List<Band> {
+  proved require is_cross_referenced(book)
   claim every band in result {
     every group in band.groups { swaps.is_joined(book, group, band.first_year()) }
   }

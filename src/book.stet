@@ -52,14 +52,23 @@ pub spec fn holds(book: Book, kit: PartId, part: PartId) -> Bool {
   book.parts.get(Int(kit)) is some(listed) and listed.contents.has(part)
 }
 
-// Whether each part's `has_own_fits` and `packed_in` agree with the rows that they're taken from.
+spec fn has_any_misfit_row(book: Book, part: PartId) -> Bool {
+  any vehicle in book.vehicles {
+    any note in vehicle.misfits { note.part == part }
+  }
+}
+
+// Each part's `has_own_fits` and `packed_in` agree with the rows that they're taken from, and no
+// fit note or kit names a part that isn't listed.
 pub spec fn is_cross_referenced(book: Book) -> Bool {
   every part: PartId {
     if book.parts.get(Int(part)) is some(listed) {
       listed.has_own_fits == has_any_fit_row(book, part)
         and every kit: PartId { listed.packed_in.has(kit) == holds(book, kit, part) }
     } else {
-      not has_any_fit_row(book, part) and every kit: PartId { not holds(book, kit, part) }
+      not has_any_fit_row(book, part)
+        and not has_any_misfit_row(book, part)
+        and every kit: PartId { not holds(book, kit, part) }
     }
   }
 }

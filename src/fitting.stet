@@ -1,25 +1,14 @@
 // Decides which parts fit one model year of one vehicle.
 import graph
-import ./book { Book, FitNote, ModelYear, PartId, is_recorded }
-
-spec fn is_noted(notes: [FitNote], part: PartId, year: Int) -> Bool {
-  any note in notes {
-    note.part == part and note.years.first <= year <= note.years.last
-  }
-}
-
-// Whether the records support `part`, given that they support the parts in `known`.
-spec fn is_supported(book: Book, part: PartId, at: ModelYear, known: [PartId]) -> Bool {
-  is_noted(book.vehicles[at.vehicle].fits, part, at.year)
-    or (book.parts.get(Int(part)) is some(listed)
-      and not listed.has_own_fits
-      and any older in known { is_recorded(book, part, older, at) })
-}
+import ./book { Book, ModelYear, PartId, has_any_fit_row, is_cross_referenced }
+import ./meaning { fits, has_heirs_of, is_barred, is_noted }
 
 // Starts from the "fits" rows, and follows replacements to parts that have no such rows.
 pub fn parts_that_fit(book: Book, at: ModelYear) -> List<PartId> {
-  // Each part rests on its own row or on an earlier part, so parts can't vouch for each other.
-  claim every i in 0..result.size { is_supported(book, result[i], at, result[..i]) }
+  proved require is_cross_referenced(book)
+
+  // These are all the parts that the records support, and no others.
+  claim every part: PartId { result.has(part) == fits(book, part, at) }
 
   // No chain of replacements overrides a "does not fit" row.
   claim every part in result {
@@ -28,32 +17,76 @@ pub fn parts_that_fit(book: Book, at: ModelYear) -> List<PartId> {
 
   barred = ruled_out(book, at)
   var seen = Set<PartId>(), fitting = List<PartId>()
-  for note in book.vehicles[at.vehicle].fits {
+  notes = book.vehicles[at.vehicle].fits
+  for done, note in notes {
+    invariant every part: PartId { seen.has(part) == fitting.has(part) }
+    invariant every part in fitting { fits(book, part, at) }
+    invariant every part: PartId {
+      if is_noted(notes[..done], part, at.year) { seen.has(part) or barred.has(part) }
+    }
+
     if not note.years.has(at.year) or barred.has(note.part) { continue }
+    proof meaning.fits_by_row(book, note.part, at)
     if seen.add(note.part) { fitting.push(note.part) }
   }
 
   var next = 0
   while next < fitting.size {
-    older = fitting[next]
-    for substitute in book.parts[older].substitutes {
-      newer = substitute.part
-      if not substitute.holds_on(at) or book.parts[newer].has_own_fits { continue }
-      if not barred.has(newer) and seen.add(newer) { fitting.push(newer) }
+    invariant every part: PartId { seen.has(part) == fitting.has(part) }
+    invariant every part in fitting { fits(book, part, at) }
+    invariant every part: PartId {
+      if is_noted(notes, part, at.year) { seen.has(part) or barred.has(part) }
     }
 
+    invariant every i in 0..next { has_heirs_of(book, at, seen, fitting[i]) }
+
+    older = fitting[next]
+    substitutes = book.parts[older].substitutes
+    spec fitting_before = fitting
+    spec seen_before = seen
+    for done, substitute in substitutes {
+      invariant every part: PartId { seen.has(part) == fitting.has(part) }
+      invariant every part in fitting { fits(book, part, at) }
+      invariant fitting_before.is_prefix_of(fitting)
+      invariant every part in seen_before { seen.has(part) }
+      invariant every row in substitutes[..done] {
+        if row.holds_on(at) {
+          seen.has(row.part) or barred.has(row.part) or has_any_fit_row(book, row.part)
+        }
+      }
+
+      newer = substitute.part
+      if not substitute.holds_on(at) or book.parts[newer].has_own_fits { continue }
+      if barred.has(newer) { continue }
+      proof meaning.fits_by_replacing(book, newer, older, at)
+      if seen.add(newer) { fitting.push(newer) }
+    }
+
+    prove has_heirs_of(book, at, seen, older)
     next += 1
   }
 
+  proof meaning.has_all_fitting(book, at, seen)
   fitting
 }
 
 // Returns the parts that are noted not to fit, and every kit that holds one.
 pub fn ruled_out(book: Book, at: ModelYear) -> Set<PartId> {
+  claim if is_cross_referenced(book) {
+    every part: PartId { result.has(part) == is_barred(book, part, at) }
+  }
+
   claim every note in book.vehicles[at.vehicle].misfits {
     if note.years.first <= at.year <= note.years.last { result.has(note.part) }
   }
 
   notes = book.vehicles[at.vehicle].misfits.filter(note => note.years.has(at.year))
-  graph.reachable(notes.map(note => note.part), part => book.parts[part].packed_in)
+  barred = graph.reachable(notes.map(note => note.part), part => book.parts[part].packed_in)
+  proof if is_cross_referenced(book) {
+    prove every part in notes.map(note => note.part) { meaning.has_misfit_row(book, part, at) }
+    meaning.are_all_barred(book, at, barred.keys())
+    meaning.has_all_barred(book, at, barred)
+  }
+
+  barred
 }

@@ -14,6 +14,7 @@ type Draft {
   vehicle_ids: Map<Text, VehicleId> = Map(),
   part_ids: Map<Text, PartId> = Map(),
 }
+  claim every _, part in @part_ids { Int(part) < @book.parts.size }
   claim is_cross_referenced(@book)
   claim only_kits_replace_kits(@book)
 

@@ -1,0 +1,53 @@
+// What the book's rows mean, one model year at a time. The claims are written in these words, and
+// none of them calls the code that's being judged.
+part proofs/meaning
+
+import ./book {
+  Book, FitNote, ModelYear, PartId, has_any_fit_row, holds, is_cross_referenced, is_recorded,
+}
+
+// The length of a chain of rows, which has no limit.
+spec data Length { rows: Int }
+
+pub spec fn is_noted(notes: [FitNote], part: PartId, year: Int) -> Bool {
+  any note in notes {
+    note.part == part and note.years.first <= year <= note.years.last
+  }
+}
+
+pub spec fn has_fit_row(book: Book, part: PartId, at: ModelYear) -> Bool {
+  book.vehicles.get(Int(at.vehicle)) is some(vehicle) and is_noted(vehicle.fits, part, at.year)
+}
+
+pub spec fn has_misfit_row(book: Book, part: PartId, at: ModelYear) -> Bool {
+  book.vehicles.get(Int(at.vehicle)) is some(vehicle) and is_noted(vehicle.misfits, part, at.year)
+}
+
+// The part has a "does not fit" row, or something inside it has, however deep.
+pub spec fn is_barred(book: Book, part: PartId, at: ModelYear) -> Bool {
+  opaque
+  any length: Length { is_barred_within(book, part, at, length.rows) }
+}
+
+spec fn is_barred_within(book: Book, part: PartId, at: ModelYear, rows: Int) -> Bool {
+  if rows <= 0 { return false }
+  has_misfit_row(book, part, at) or any inner: PartId {
+    holds(book, part, inner) and is_barred_within(book, inner, at, rows - 1)
+  }
+}
+
+// The records support the part on this model year. It has a "fits" row for it, or else it has no
+// such row at all, and replaces a part that fits. The chain has to end, so parts can't vouch for
+// each other.
+pub spec fn fits(book: Book, part: PartId, at: ModelYear) -> Bool {
+  opaque
+  any length: Length { fits_within(book, part, at, length.rows) }
+}
+
+spec fn fits_within(book: Book, part: PartId, at: ModelYear, rows: Int) -> Bool {
+  if rows <= 0 or is_barred(book, part, at) { return false }
+  if has_any_fit_row(book, part) { return has_fit_row(book, part, at) }
+  any older: PartId {
+    is_recorded(book, part, older, at) and fits_within(book, older, at, rows - 1)
+  }
+}

@@ -1,0 +1,136 @@
+// Lemmas that let other proofs follow a chain one row at a time, with no mention of its length.
+part of meaning
+
+pub proof fn are_all_barred(book: Book, at: ModelYear, found: [PartId]) {
+  require is_cross_referenced(book)
+  require every i, part in found {
+    has_misfit_row(book, part, at) or any j in 0..i {
+      Int(found[j]) >= book.parts.size or holds(book, part, found[j])
+    }
+  }
+
+  claim every part in found { is_barred(book, part, at) and Int(part) < book.parts.size }
+
+  if found.last() is some(last) {
+    earlier = found[..found.size - 1]
+    are_all_barred(book, at, earlier)
+    if earlier.first_where(part => holds(book, last, part)) is some(inner) {
+      barred_by_contents(book, last, inner, at)
+    } else {
+      barred_by_chain(book, last, at, Length { rows: 1 })
+    }
+  }
+}
+
+proof fn barred_by_contents(book: Book, kit: PartId, inner: PartId, at: ModelYear) {
+  require holds(book, kit, inner), is_barred(book, inner, at)
+  claim is_barred(book, kit, at)
+
+  prove every length: Length {
+    if is_barred_within(book, inner, at, length.rows) { is_barred(book, kit, at) }
+  } by {
+    barred_by_chain(book, kit, at, Length { rows: length.rows + 1 })
+  }
+}
+
+proof fn barred_by_chain(book: Book, part: PartId, at: ModelYear, length: Length) {
+  require is_barred_within(book, part, at, length.rows)
+  claim is_barred(book, part, at)
+}
+
+// No single row would bar a part that's missing from `found`.
+pub spec fn bars_no_more(book: Book, at: ModelYear, found: Set<PartId>) -> Bool {
+  every part: PartId {
+    found.has(part)
+      or (not has_misfit_row(book, part, at)
+        and every inner: PartId { not (holds(book, part, inner) and found.has(inner)) })
+  }
+}
+
+pub proof fn has_all_barred(book: Book, at: ModelYear, found: Set<PartId>) {
+  require bars_no_more(book, at, found)
+  claim every part: PartId {
+    if is_barred(book, part, at) { found.has(part) }
+  }
+
+  prove every length: Length {
+    every part: PartId {
+      if is_barred_within(book, part, at, length.rows) { found.has(part) }
+    }
+  } by {
+    has_all_barred_within(book, at, found, length.rows)
+  }
+}
+
+proof fn has_all_barred_within(book: Book, at: ModelYear, found: Set<PartId>, rows: Int) {
+  require bars_no_more(book, at, found)
+  claim every part: PartId {
+    if is_barred_within(book, part, at, rows) { found.has(part) }
+  }
+
+  if rows > 0 { has_all_barred_within(book, at, found, rows - 1) }
+}
+
+pub proof fn fits_by_row(book: Book, part: PartId, at: ModelYear) {
+  require has_fit_row(book, part, at), not is_barred(book, part, at)
+  claim fits(book, part, at)
+
+  fits_by_chain(book, part, at, Length { rows: 1 })
+}
+
+pub proof fn fits_by_replacing(book: Book, part: PartId, older: PartId, at: ModelYear) {
+  require is_recorded(book, part, older, at), fits(book, older, at)
+  require not has_any_fit_row(book, part), not is_barred(book, part, at)
+  claim fits(book, part, at)
+
+  prove every length: Length {
+    if fits_within(book, older, at, length.rows) { fits(book, part, at) }
+  } by {
+    fits_by_chain(book, part, at, Length { rows: length.rows + 1 })
+  }
+}
+
+proof fn fits_by_chain(book: Book, part: PartId, at: ModelYear, length: Length) {
+  require fits_within(book, part, at, length.rows)
+  claim fits(book, part, at)
+}
+
+// Whether `found` has each part that takes its fit straight from `older`.
+pub spec fn has_heirs_of(book: Book, at: ModelYear, found: Set<PartId>, older: PartId) -> Bool {
+  every part: PartId {
+    if is_recorded(book, part, older, at) {
+      found.has(part) or has_any_fit_row(book, part) or is_barred(book, part, at)
+    }
+  }
+}
+
+// No single row would support a part that's missing from `found`.
+pub spec fn supports_no_more(book: Book, at: ModelYear, found: Set<PartId>) -> Bool {
+  (every older in found { has_heirs_of(book, at, found, older) }) and every part: PartId {
+    if has_fit_row(book, part, at) { found.has(part) or is_barred(book, part, at) }
+  }
+}
+
+pub proof fn has_all_fitting(book: Book, at: ModelYear, found: Set<PartId>) {
+  require supports_no_more(book, at, found)
+  claim every part: PartId {
+    if fits(book, part, at) { found.has(part) }
+  }
+
+  prove every length: Length {
+    every part: PartId {
+      if fits_within(book, part, at, length.rows) { found.has(part) }
+    }
+  } by {
+    has_all_fitting_within(book, at, found, length.rows)
+  }
+}
+
+proof fn has_all_fitting_within(book: Book, at: ModelYear, found: Set<PartId>, rows: Int) {
+  require supports_no_more(book, at, found)
+  claim every part: PartId {
+    if fits_within(book, part, at, rows) { found.has(part) }
+  }
+
+  if rows > 0 { has_all_fitting_within(book, at, found, rows - 1) }
+}
