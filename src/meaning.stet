@@ -51,3 +51,29 @@ spec fn fits_within(book: Book, part: PartId, at: ModelYear, rows: Int) -> Bool 
     is_recorded(book, part, older, at) and fits_within(book, older, at, rows - 1)
   }
 }
+
+// A chain of rows leads from `needed` to `part`, always from a part to one that replaces it, and
+// every part in it fits.
+pub spec fn can_replace(book: Book, part: PartId, needed: PartId, at: ModelYear) -> Bool {
+  opaque
+  any length: Length { replaces_within(book, part, needed, at, length.rows) }
+}
+
+spec fn replaces_within(
+  book: Book,
+  part: PartId,
+  needed: PartId,
+  at: ModelYear,
+  rows: Int,
+) -> Bool {
+  if rows < 0 or not fits(book, part, at) { return false }
+  part == needed or any older: PartId {
+    is_recorded(book, part, older, at) and replaces_within(book, older, needed, at, rows - 1)
+  }
+}
+
+pub spec fn can_all_replace(book: Book, parts: [PartId], needed: [PartId], at: ModelYear) -> Bool {
+  every part in parts {
+    every other in needed { can_replace(book, part, other, at) }
+  }
+}

@@ -1,5 +1,6 @@
 // Sorts the parts that fit one model year into groups that swap both ways there.
 import ./book { Book, ModelYear, PartId, is_recorded }
+import ./meaning { can_all_replace, can_replace, fits }
 
 // Each part after the first swaps both ways with an earlier one, so a chain of two-way rows
 // joins any two of them without leaving the group.
@@ -17,8 +18,17 @@ pub fn swap_groups(book: Book, fitting: [PartId], at: ModelYear) -> List<List<Pa
     every part in group { fitting.has(part) }
   }
 
+  claim every part in fitting {
+    any group in result { group.has(part) }
+  }
+
   var ungrouped = Set.of(fitting), groups = List<List<PartId>>()
-  for part in fitting {
+  for done, part in fitting {
+    invariant every earlier in fitting[..done] { not ungrouped.has(earlier) }
+    invariant every given in fitting {
+      ungrouped.has(given) or any group in groups { group.has(given) }
+    }
+
     invariant every left: PartId {
       if ungrouped.has(left) { fitting.has(left) }
     }
@@ -39,8 +49,9 @@ fn take_group(
   require ungrouped.has(first)
   claim is_joined(book, result, at)
   claim every part in result { (old ungrouped).has(part) }
+  claim result.has(first)
   claim every part: PartId {
-    if ungrouped.has(part) { (old ungrouped).has(part) }
+    ungrouped.has(part) == ((old ungrouped).has(part) and not result.has(part))
   }
 
   var group: List<PartId> = [first], next = 0
@@ -61,4 +72,37 @@ fn take_group(
   }
 
   group
+}
+
+pub proof fn joined_parts_swap(book: Book, group: [PartId], at: ModelYear) {
+  require is_joined(book, group, at), every part in group { fits(book, part, at) }
+  claim can_all_replace(book, group, group, at)
+
+  prove every i in 0..group.size {
+    every j in 0..group.size { can_replace(book, group[i], group[j], at) }
+  } by {
+    swaps_with_first(book, group, at, i)
+    swaps_with_first(book, group, at, j)
+    meaning.join_chains(book, group[i], group[0], group[j], at)
+  }
+}
+
+proof fn swaps_with_first(book: Book, group: [PartId], at: ModelYear, i: Int) {
+  require is_joined(book, group, at), every part in group { fits(book, part, at) }
+  require 0 <= i < group.size
+  decreases i
+  claim can_replace(book, group[i], group[0], at), can_replace(book, group[0], group[i], at)
+
+  meaning.replaces_itself(book, group[0], at)
+  prove every j in 0..i {
+    if is_recorded(book, group[i], group[j], at) and is_recorded(book, group[j], group[i], at) {
+      can_replace(book, group[i], group[0], at) and can_replace(book, group[0], group[i], at)
+    }
+  } by {
+    swaps_with_first(book, group, at, j)
+    meaning.replaces_by_row(book, group[i], group[j], at)
+    meaning.replaces_by_row(book, group[j], group[i], at)
+    meaning.join_chains(book, group[i], group[j], group[0], at)
+    meaning.join_chains(book, group[0], group[j], group[i], at)
+  }
 }

@@ -134,3 +134,67 @@ proof fn has_all_fitting_within(book: Book, at: ModelYear, found: Set<PartId>, r
 
   if rows > 0 { has_all_fitting_within(book, at, found, rows - 1) }
 }
+
+proof fn replaces_by_chain(
+  book: Book,
+  part: PartId,
+  needed: PartId,
+  at: ModelYear,
+  length: Length,
+) {
+  require replaces_within(book, part, needed, at, length.rows)
+  claim can_replace(book, part, needed, at)
+}
+
+pub proof fn replaces_itself(book: Book, part: PartId, at: ModelYear) {
+  require fits(book, part, at)
+  claim can_replace(book, part, part, at)
+
+  replaces_by_chain(book, part, part, at, Length { rows: 0 })
+}
+
+pub proof fn replaces_by_row(book: Book, part: PartId, needed: PartId, at: ModelYear) {
+  require fits(book, part, at), fits(book, needed, at), is_recorded(book, part, needed, at)
+  claim can_replace(book, part, needed, at)
+
+  replaces_itself(book, needed, at)
+  add_row(book, part, needed, needed, at)
+}
+
+proof fn add_row(book: Book, part: PartId, older: PartId, needed: PartId, at: ModelYear) {
+  require fits(book, part, at), is_recorded(book, part, older, at)
+  require can_replace(book, older, needed, at)
+  claim can_replace(book, part, needed, at)
+
+  prove every length: Length {
+    if replaces_within(book, older, needed, at, length.rows) { can_replace(book, part, needed, at) }
+  } by {
+    replaces_by_chain(book, part, needed, at, Length { rows: length.rows + 1 })
+  }
+}
+
+pub proof fn join_chains(book: Book, a: PartId, b: PartId, c: PartId, at: ModelYear) {
+  require can_replace(book, a, b, at), can_replace(book, b, c, at)
+  claim can_replace(book, a, c, at)
+
+  prove every length: Length {
+    if replaces_within(book, a, b, at, length.rows) { can_replace(book, a, c, at) }
+  } by {
+    join_chains_within(book, a, b, c, at, length.rows)
+  }
+}
+
+proof fn join_chains_within(book: Book, a: PartId, b: PartId, c: PartId, at: ModelYear, rows: Int) {
+  require replaces_within(book, a, b, at, rows), can_replace(book, b, c, at)
+  decreases max(rows + 1, 0)
+  claim can_replace(book, a, c, at)
+
+  prove every older: PartId {
+    if is_recorded(book, a, older, at) and replaces_within(book, older, b, at, rows - 1) {
+      can_replace(book, a, c, at)
+    }
+  } by {
+    join_chains_within(book, older, b, c, at, rows - 1)
+    add_row(book, a, older, c, at)
+  }
+}
