@@ -128,17 +128,19 @@ pub fn Book.part_ids(self) -> List<PartId> {
   List.filled_by(@parts.size, at => PartId.at(@parts, at))
 }
 
-spec fn spans_cover(spans: [Span], at: ModelYear) -> Bool {
-  any span in spans {
-    span.vehicle == at.vehicle and span.years.first <= at.year <= span.years.last
-  }
+pub spec fn Span.covers(self, at: ModelYear) -> Bool {
+  @vehicle == at.vehicle and @years.first <= at.year <= @years.last
+}
+
+pub spec fn spans_cover(spans: [Span], at: ModelYear) -> Bool {
+  any span in spans { span.covers(at) }
 }
 
 // Adds a span to a list, joining it to the last one if it follows straight on.
 pub fn add_span(edit spans: List<Span>, span: Span) {
   // Joining neither gains a model year nor loses one.
   claim every at: ModelYear {
-    spans_cover(spans, at) == (spans_cover(old spans, at) or covers(span, at))
+    spans_cover(spans, at) == (spans_cover(old spans, at) or span.covers(at))
   }
 
   if spans.last() is some(last)

@@ -77,3 +77,21 @@ pub spec fn can_all_replace(book: Book, parts: [PartId], needed: [PartId], at: M
     every other in needed { can_replace(book, part, other, at) }
   }
 }
+
+// The vehicle was made in this year.
+pub spec fn is_listed_year(book: Book, at: ModelYear) -> Bool {
+  book.vehicles.get(Int(at.vehicle)) is some(vehicle)
+    and vehicle.years.first <= at.year <= vehicle.years.last
+}
+
+// No row covers one of these model years and not the other.
+pub spec fn have_same_rows(book: Book, a: ModelYear, b: ModelYear) -> Bool {
+  opaque
+  every part: PartId {
+    has_fit_row(book, part, a) == has_fit_row(book, part, b)
+      and has_misfit_row(book, part, a) == has_misfit_row(book, part, b)
+      and every other: PartId {
+        is_recorded(book, part, other, a) == is_recorded(book, part, other, b)
+      }
+  }
+}

@@ -18,6 +18,9 @@ pub fn divide(whole: Years, ranges: [Years]) -> List<Years> {
   claim result.size > 0
   claim result[0].first == whole.first and result[result.size - 1].last == whole.last
   claim every i in 1..result.size { result[i].first == result[i - 1].last + 1 }
+  claim every year: Year {
+    whole.has(year) == any piece in result { piece.has(year) }
+  }
 
   // A range covers all of a piece or none of it, so a piece's first year speaks for the rest.
   claim every piece in result {
@@ -26,6 +29,10 @@ pub fn divide(whole: Years, ranges: [Years]) -> List<Years> {
 
   var pieces = List<Years>(), first = whole.first
   loop {
+    invariant every year: Year {
+      (whole.first <= year < first) == any piece in pieces { piece.has(year) }
+    }
+
     piece = longest_even_start(Years { first, last: whole.last }, ranges)
     pieces.push(piece)
     if piece.last == whole.last { return pieces }
@@ -33,7 +40,7 @@ pub fn divide(whole: Years, ranges: [Years]) -> List<Years> {
   }
 }
 
-spec fn is_all_or_none(range: Years, piece: Years) -> Bool {
+pub spec fn is_all_or_none(range: Years, piece: Years) -> Bool {
   (range.first <= piece.first and piece.last <= range.last)
     or range.last < piece.first
     or piece.last < range.first

@@ -198,3 +198,70 @@ proof fn join_chains_within(book: Book, a: PartId, b: PartId, c: PartId, at: Mod
     add_row(book, a, older, c, at)
   }
 }
+
+pub proof fn same_rows_mean_the_same(book: Book, a: ModelYear, b: ModelYear) {
+  require have_same_rows(book, a, b)
+  claim every part: PartId { fits(book, part, a) == fits(book, part, b) }
+  claim every part: PartId {
+    every needed: PartId {
+      can_replace(book, part, needed, a) == can_replace(book, part, needed, b)
+    }
+  }
+
+  prove every length: Length {
+    every part: PartId {
+      is_barred_within(book, part, a, length.rows) == is_barred_within(book, part, b, length.rows)
+    }
+  } by {
+    same_bars(book, a, b, length.rows)
+  }
+
+  prove every part: PartId { is_barred(book, part, a) == is_barred(book, part, b) }
+  prove every length: Length {
+    every part: PartId {
+      fits_within(book, part, a, length.rows) == fits_within(book, part, b, length.rows)
+    }
+  } by {
+    same_fits(book, a, b, length.rows)
+  }
+
+  prove every part: PartId { fits(book, part, a) == fits(book, part, b) }
+  prove every length: Length { have_same_chains(book, a, b, length.rows) } by {
+    same_chains(book, a, b, length.rows)
+  }
+}
+
+proof fn same_bars(book: Book, a: ModelYear, b: ModelYear, rows: Int) {
+  require have_same_rows(book, a, b)
+  claim every part: PartId {
+    is_barred_within(book, part, a, rows) == is_barred_within(book, part, b, rows)
+  }
+
+  if rows > 0 { same_bars(book, a, b, rows - 1) }
+}
+
+proof fn same_fits(book: Book, a: ModelYear, b: ModelYear, rows: Int) {
+  require have_same_rows(book, a, b)
+  require every part: PartId { is_barred(book, part, a) == is_barred(book, part, b) }
+  claim every part: PartId {
+    fits_within(book, part, a, rows) == fits_within(book, part, b, rows)
+  }
+
+  if rows > 0 { same_fits(book, a, b, rows - 1) }
+}
+
+spec fn have_same_chains(book: Book, a: ModelYear, b: ModelYear, rows: Int) -> Bool {
+  every part: PartId {
+    every needed: PartId {
+      replaces_within(book, part, needed, a, rows) == replaces_within(book, part, needed, b, rows)
+    }
+  }
+}
+
+proof fn same_chains(book: Book, a: ModelYear, b: ModelYear, rows: Int) {
+  require have_same_rows(book, a, b)
+  require every part: PartId { fits(book, part, a) == fits(book, part, b) }
+  claim have_same_chains(book, a, b, rows)
+
+  if rows >= 0 { same_chains(book, a, b, rows - 1) }
+}
