@@ -1,6 +1,9 @@
 // Sorts the parts into families, each of which is fully interchangeable.
-import ./bands { Band }
-import ./book { Book, Part, PartId, Span, is_listed_kit }
+part proofs/families
+
+import ./bands { Band, are_bands_of, are_groups_of }
+import ./book { Book, ModelYear, Part, PartId, Span, is_listed_kit, spans_cover }
+import ./meaning { can_all_replace, fits, is_listed_year }
 
 pub type FamilyId = index of Catalog.families
 
@@ -59,8 +62,28 @@ spec fn is_one_kind(book: Book, parts: [PartId]) -> Bool {
   parts.all(part => is_listed_kit(book, part)) or parts.all(part => not is_listed_kit(book, part))
 }
 
+// The family is given just the model years that the records support for each of its parts.
+pub spec fn has_supported_vehicles(book: Book, family: Family) -> Bool {
+  opaque
+  every part in family.parts {
+    every at: ModelYear {
+      spans_cover(family.vehicles, at) == (is_listed_year(book, at) and fits(book, part, at))
+    }
+  }
+}
+
+pub spec fn swaps_on_all_vehicles(book: Book, family: Family) -> Bool {
+  opaque
+  every at: ModelYear {
+    if spans_cover(family.vehicles, at) { can_all_replace(book, family.parts, family.parts, at) }
+  }
+}
+
 // Loose families come first, in the order of parts.csv, and each kit comes after its contents.
 pub fn catalog_of(book: Book, bands: [Band]) -> Catalog {
+  proved require are_bands_of(book, bands)
+  claim every family in result.families { has_supported_vehicles(book, family) }
+  claim every family in result.families { swaps_on_all_vehicles(book, family) }
   claim every family in result.families { is_interchangeable(bands, family.parts) }
   claim every family in result.families { is_one_kind(book, family.parts) }
 
@@ -70,6 +93,8 @@ pub fn catalog_of(book: Book, bands: [Band]) -> Catalog {
   for depth in 0..by_depth.size {
     alike = catalog.group_by_identity(book, by_depth[depth], seats)
     for identity, parts in alike {
+      invariant every family in catalog.families { has_supported_vehicles(book, family) }
+      invariant every family in catalog.families { swaps_on_all_vehicles(book, family) }
       invariant every family in catalog.families { is_interchangeable(bands, family.parts) }
       invariant every family in catalog.families { is_one_kind(book, family.parts) }
 
@@ -83,7 +108,9 @@ pub fn catalog_of(book: Book, bands: [Band]) -> Catalog {
       }
 
       vehicles = vehicles_of(identity.seats, bands)
-      catalog.add(Family { parts, vehicles, contents: identity.contents })
+      family = Family { parts, vehicles, contents: identity.contents }
+      proof seats_give_vehicles(book, bands, identity.seats, family)
+      catalog.add(family)
     }
   }
 
@@ -209,7 +236,13 @@ proof fn same_seats_always_swap(bands: [Band], a: PartId, b: PartId, seats: [Sea
   }
 }
 
+spec fn seats_cover(bands: [Band], seats: [Seat], at: ModelYear) -> Bool {
+  any seat in seats { bands.get(seat.band) is some(band) and band.span.covers(at) }
+}
+
 fn vehicles_of(seats: [Seat], bands: [Band]) -> List<Span> {
+  claim every at: ModelYear { spans_cover(result, at) == seats_cover(bands, seats, at) }
+
   var spans = List<Span>()
   for seat in seats { book.add_span(edit spans, bands[seat.band].span) }
   spans
