@@ -11,13 +11,29 @@ pub type Catalog {
   pub readonly families: List<Family> = [],
   family_ids: Map<PartId, FamilyId> = Map(),
 }
+  claim every part: PartId { times_listed(@families, part) == Int(@family_ids.has(part)) }
+  claim every part: PartId {
+    every id: FamilyId {
+      is_member(@families, id, part) == (@family_ids.get(part) == id)
+    }
+  }
 
 pub data Family { parts: List<PartId>, vehicles: List<Span>, contents: List<Content> }
 
 // What each kit of a family holds of another family. It's an i128, as it's a sum of quantities.
 pub data Content { family: FamilyId, quantity: i128 }
 
+pub spec fn times_listed(families: [Family], part: PartId) -> Int {
+  families.sum(family => family.parts.count_of(part))
+}
+
+pub spec fn is_member(families: [Family], id: FamilyId, part: PartId) -> Bool {
+  families.get(Int(id)) is some(family) and family.parts.has(part)
+}
+
 pub fn Catalog.family_of(self, part: PartId) -> FamilyId {
+  claim every id: FamilyId { is_member(@families, id, part) == (id == result) }
+
   @family_ids.get(part) else panic("every part has been given a family")
 }
 
@@ -79,20 +95,41 @@ pub spec fn swaps_on_all_vehicles(book: Book, family: Family) -> Bool {
   }
 }
 
+pub spec fn lists_each_part_once(book: Book, families: [Family]) -> Bool {
+  every part: PartId {
+    times_listed(families, part) == Int(Int(part) < book.parts.size)
+  }
+}
+
 // Loose families come first, in the order of parts.csv, and each kit comes after its contents.
 pub fn catalog_of(book: Book, bands: [Band]) -> Catalog {
   proved require are_bands_of(book, bands)
+  claim lists_each_part_once(book, result.families)
+  claim every family in result.families { family.parts.size > 0 }
   claim every family in result.families { has_supported_vehicles(book, family) }
   claim every family in result.families { swaps_on_all_vehicles(book, family) }
   claim every family in result.families { is_interchangeable(bands, family.parts) }
   claim every family in result.families { is_one_kind(book, family.parts) }
 
   seats = seats_by_part(book, bands)
-  by_depth = book.part_ids().group_by(part => book.parts[part].depth)
+  levels = parts_by_depth(book)
   var catalog = Catalog {}
-  for depth in 0..by_depth.size {
-    alike = catalog.group_by_identity(book, by_depth[depth], seats)
+  for depth, level in levels {
+    invariant every part: PartId {
+      times_listed(catalog.families, part) + times_among(levels[depth..], part)
+        == Int(Int(part) < book.parts.size)
+    }
+
+    alike = catalog.group_by_identity(book, level, seats)
     for identity, parts in alike {
+      invariant every part: PartId {
+        times_listed(catalog.families, part)
+            + _rest.entry_list().sum(entry => entry.value.count_of(part))
+            + times_among(levels[depth + 1..], part)
+          == Int(Int(part) < book.parts.size)
+      }
+
+      invariant every family in catalog.families { family.parts.size > 0 }
       invariant every family in catalog.families { has_supported_vehicles(book, family) }
       invariant every family in catalog.families { swaps_on_all_vehicles(book, family) }
       invariant every family in catalog.families { is_interchangeable(bands, family.parts) }
@@ -110,6 +147,10 @@ pub fn catalog_of(book: Book, bands: [Band]) -> Catalog {
       vehicles = vehicles_of(identity.seats, bands)
       family = Family { parts, vehicles, contents: identity.contents }
       proof seats_give_vehicles(book, bands, identity.seats, family)
+      prove every part: PartId {
+        _rest.entry_list().sum(entry => entry.value.count_of(part)) >= 0
+      }
+
       catalog.add(family)
     }
   }
@@ -117,12 +158,49 @@ pub fn catalog_of(book: Book, bands: [Band]) -> Catalog {
   catalog
 }
 
+spec fn times_among(lists: [List<PartId>], part: PartId) -> Int {
+  claim result >= 0
+
+  lists.sum(parts => parts.count_of(part))
+}
+
+// The loose parts, then the kits of those, and so on.
+fn parts_by_depth(book: Book) -> List<List<PartId>> {
+  claim every part: PartId {
+    times_among(result, part) == Int(Int(part) < book.parts.size)
+  }
+
+  var levels = List<List<PartId>>()
+  for id: PartId, listed in book.parts {
+    invariant every part: PartId { times_among(levels, part) == Int(Int(part) < Int(id)) }
+
+    while levels.size <= listed.depth { levels.push([]) }
+    levels[listed.depth].push(id)
+  }
+
+  levels
+}
+
 fn Catalog.add(edit self, take family: Family) {
+  proved require every part: PartId {
+    times_listed(@families, part) + family.parts.count_of(part) <= 1
+  }
+
   claim @families == old @families + [old family]
 
   @families.push(family)
   id = FamilyId.at(@families, @families.size - 1)
-  for part in @families[id].parts { @family_ids[part] = id }
+  for done, member in @families[id].parts {
+    invariant every part: PartId {
+      if @families[id].parts[..done].has(part) {
+        @family_ids.get(part) == id
+      } else {
+        @family_ids.get(part) == (old @family_ids).get(part)
+      }
+    }
+
+    @family_ids[member] = id
+  }
 }
 
 spec fn is_identity_of(identity: Identity, book: Book, seats: Seats, part: PartId) -> Bool {
@@ -140,6 +218,11 @@ fn Catalog.group_by_identity(
 ) -> Map<Identity, List<PartId>> {
   claim every identity, members in result {
     every part in members { is_identity_of(identity, book, seats, part) }
+  }
+
+  claim every _, members in result { members.size > 0 }
+  claim every part: PartId {
+    result.entry_list().sum(entry => entry.value.count_of(part)) == parts.count_of(part)
   }
 
   var alike = Map<Identity, List<PartId>>()
