@@ -101,10 +101,39 @@ pub spec fn lists_each_part_once(book: Book, families: [Family]) -> Bool {
   }
 }
 
+// How many pieces of these parts the kit's own rows put in it.
+spec fn pieces_among(kit: Part, parts: [PartId]) -> Int {
+  kit.contents.entry_list()
+    .sum(entry => if parts.has(entry.key) { entry.value.quantity } else { 0 })
+}
+
+spec fn quantity_of(contents: [Content], id: FamilyId) -> Int {
+  contents.sum(content => if content.family == id { content.quantity } else { 0 })
+}
+
+// All that the kit holds is in a family, and `contents` says just how much it holds of each.
+spec fn are_contents_of(book: Book, families: [Family], kit: PartId, contents: [Content]) -> Bool {
+  opaque
+  listed = book.parts.get(Int(kit)) else return false
+  (every part, _ in listed.contents { times_listed(families, part) > 0 }) and every id: FamilyId {
+    quantity_of(contents, id)
+      == if families.get(Int(id)) is some(family) { pieces_among(listed, family.parts) } else { 0 }
+  }
+}
+
+// Every member of a family holds just what the family is said to, which for a loose part is
+// nothing.
+pub spec fn lists_true_contents(book: Book, families: [Family]) -> Bool {
+  every family in families {
+    every part in family.parts { are_contents_of(book, families, part, family.contents) }
+  }
+}
+
 // Loose families come first, in the order of parts.csv, and each kit comes after its contents.
 pub fn catalog_of(book: Book, bands: [Band]) -> Catalog {
   proved require are_bands_of(book, bands)
   claim lists_each_part_once(book, result.families)
+  claim lists_true_contents(book, result.families)
   claim every family in result.families { family.parts.size > 0 }
   claim every family in result.families { has_supported_vehicles(book, family) }
   claim every family in result.families { swaps_on_all_vehicles(book, family) }
@@ -129,6 +158,11 @@ pub fn catalog_of(book: Book, bands: [Band]) -> Catalog {
           == Int(Int(part) < book.parts.size)
       }
 
+      invariant every key, members in alike {
+        every part in members { are_contents_of(book, catalog.families, part, key.contents) }
+      }
+
+      invariant lists_true_contents(book, catalog.families)
       invariant every family in catalog.families { family.parts.size > 0 }
       invariant every family in catalog.families { has_supported_vehicles(book, family) }
       invariant every family in catalog.families { swaps_on_all_vehicles(book, family) }
@@ -151,6 +185,7 @@ pub fn catalog_of(book: Book, bands: [Band]) -> Catalog {
         _rest.entry_list().sum(entry => entry.value.count_of(part)) >= 0
       }
 
+      proof contents_stay_right(book, catalog.families, family)
       catalog.add(family)
     }
   }
@@ -220,6 +255,10 @@ fn Catalog.group_by_identity(
     every part in members { is_identity_of(identity, book, seats, part) }
   }
 
+  claim every identity, members in result {
+    every part in members { are_contents_of(book, @families, part, identity.contents) }
+  }
+
   claim every _, members in result { members.size > 0 }
   claim every part: PartId {
     result.entry_list().sum(entry => entry.value.count_of(part)) == parts.count_of(part)
@@ -230,7 +269,7 @@ fn Catalog.group_by_identity(
     identity = Identity {
       seats: seats[part],
       is_kit: book.parts[part].is_kit(),
-      contents: @contents_of(book.parts[part]),
+      contents: @contents_of(book, part),
       unfitted: if seats[part].is_empty() { part } else { none },
     }
 
@@ -241,9 +280,24 @@ fn Catalog.group_by_identity(
 }
 
 // Contents are compared by family, so a kit of copies can equal a kit of originals.
-fn Catalog.contents_of(self, kit: Part) -> List<Content> {
+fn Catalog.contents_of(self, book: Book, kit: PartId) -> List<Content> {
+  claim are_contents_of(book, @families, kit, result)
+
+  listed = book.parts[kit]
   var quantities = Map<FamilyId, i128>()
-  for part, packed in kit.contents {
+  for part, packed in listed.contents {
+    invariant every inner, _ in listed.contents { _rest.has(inner) or @family_ids.has(inner) }
+    invariant every id: FamilyId {
+      counted = quantities.entry_list().sum(entry => if entry.key == id { entry.value } else { 0 })
+      if @families.get(Int(id)) is some(family) {
+        counted + _rest.entry_list()
+            .sum(entry => if family.parts.has(entry.key) { entry.value.quantity } else { 0 })
+          == pieces_among(listed, family.parts)
+      } else {
+        counted == 0
+      }
+    }
+
     quantities.get_or_insert(@family_of(part), 0) += packed.quantity
   }
 

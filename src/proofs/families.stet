@@ -50,3 +50,40 @@ proof fn fitting_part_is_seated(
     }
   }
 }
+
+// A new family has no part of an earlier one, so it changes nothing for a kit of those.
+proof fn contents_stay_right(book: Book, families: [Family], added: Family) {
+  require every part: PartId {
+    times_listed(families, part) + added.parts.count_of(part) <= 1
+  }
+
+  claim every kit: PartId {
+    every contents: List<Content> {
+      if are_contents_of(book, families, kit, contents) {
+        are_contents_of(book, families + [added], kit, contents)
+      }
+    }
+  } by {
+    kit_stays_right(book, families, added, kit, contents)
+  }
+}
+
+proof fn kit_stays_right(
+  book: Book,
+  families: [Family],
+  added: Family,
+  kit: PartId,
+  contents: [Content],
+) {
+  require every part: PartId {
+    times_listed(families, part) + added.parts.count_of(part) <= 1
+  }
+
+  require are_contents_of(book, families, kit, contents)
+  claim are_contents_of(book, families + [added], kit, contents)
+
+  if book.parts.get(Int(kit)) is some(listed) {
+    prove every part, _ in listed.contents { not added.parts.has(part) }
+    prove pieces_among(listed, added.parts) == 0
+  }
+}
