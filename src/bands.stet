@@ -13,7 +13,13 @@ pub fn Band.first_year(self) -> ModelYear {
   ModelYear { vehicle: @span.vehicle, year: @span.years.first }
 }
 
-pub fn Band.parts(self) -> List<PartId> { @groups.flat_map(group => group) }
+pub fn Band.parts(self) -> List<PartId> {
+  claim every group in @groups {
+    every part in group { result.has(part) }
+  }
+
+  @groups.flat_map(group => group)
+}
 
 // The groups have just the parts that fit, and each part can replace every other in its group.
 pub spec fn are_groups_of(book: Book, groups: [List<PartId>], at: ModelYear) -> Bool {

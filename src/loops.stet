@@ -1,23 +1,54 @@
 // Finds chains that lead back against a one-way replacement. The usual cause is a copy that's
 // listed as the same as both an old part and its replacement. Only the yard knows which row is
 // wrong, so the book is refused.
+part proofs/loops
+
 import graph
-import ./bands { Band }
-import ./book { Book, PartId }
+import ./bands { Band, are_bands_of, are_groups_of, holds_throughout }
+import ./book { Book, ModelYear, PartId, is_recorded }
+import ./meaning { can_replace, is_listed_year, is_one_way }
 import ./sheets { Refusal, Sheet }
 
 // The replacements that hold in one band. Its nodes are positions in `parts`.
 type Links {
   parts: List<PartId>,
+  nodes: Map<PartId, Int>,
   lines: Map<(Int, Int), Int>,  // For (a, b), the first line that says a replaces b.
   replaces: graph.Graph,
 }
 
+pub spec fn has_no_way_back(book: Book, at: ModelYear) -> Bool {
+  opaque
+  every newer: PartId {
+    every older: PartId {
+      if is_one_way(book, newer, older, at) { not can_replace(book, older, newer, at) }
+    }
+  }
+}
+
+pub spec fn has_no_loops(book: Book) -> Bool {
+  every at: ModelYear {
+    if is_listed_year(book, at) { has_no_way_back(book, at) }
+  }
+}
+
 pub fn refuse_loops(book: Book, bands: [Band]) {
+  proved require are_bands_of(book, bands)
+  claim if succeeds { has_no_loops(book) }
+
   var mistakes = Map<Int, Text>()
-  for band in bands {
+  for done, band in bands {
+    invariant every earlier in bands[..done] {
+      every at: ModelYear {
+        if mistakes.is_empty() and earlier.span.covers(at) { has_no_way_back(book, at) }
+      }
+    }
+
     links = links_in(book, band)
-    for (newer, older) in links.contradicted() {
+    tangles = links.tangles()
+    contradicted = links.contradicted(tangles)
+    proof if contradicted.is_empty() { order_rules_out_loops(book, band, links, tangles) }
+    for (newer, older) in contradicted {
       line = links.lines[(newer, older)]
       _ = mistakes.get_or_insert_by(line, () => {
         Sheet.replacements.remark(
@@ -35,12 +66,46 @@ pub fn refuse_loops(book: Book, bands: [Band]) {
   }
 }
 
+// Each of the band's parts has a node, and two nodes are linked just if a row says so.
+spec fn Links.are_those_of(self, book: Book, band: Band) -> Bool {
+  (every group in band.groups {
+    every part in group { @nodes.has(part) }
+  })
+    and every a, newer in @nodes {
+      every b, older in @nodes {
+        @lines.has((newer, older)) == is_recorded(book, a, b, band.first_year())
+      }
+    }
+}
+
 fn links_in(book: Book, band: Band) -> Links {
+  claim result.are_those_of(book, band)
+
   parts = band.parts()
   var nodes = Map<PartId, Int>(), lines = Map<(Int, Int), Int>()
   for node, part in parts { nodes[part] = node }
+  prove every part in parts { nodes.has(part) }
+  prove every part, node in nodes { parts.get(node) == part }
   for older, part in parts {
-    for substitute in book.parts[part].substitutes {
+    invariant every a, newer in nodes {
+      every node, b in parts {
+        lines.has((newer, node)) == (node < older and is_recorded(book, a, b, band.first_year()))
+      }
+    }
+
+    substitutes = book.parts[part].substitutes
+    for done, substitute in substitutes {
+      invariant every a, newer in nodes {
+        every node, b in parts {
+          lines.has((newer, node))
+            == if node == older {
+              any row in substitutes[..done] { row.part == a and row.holds_on(band.first_year()) }
+            } else {
+              node < older and is_recorded(book, a, b, band.first_year())
+            }
+        }
+      }
+
       if substitute.holds_on(band.first_year()) and nodes.get(substitute.part) is some(newer) {
         _ = lines.get_or_insert((newer, older), substitute.line)
       }
@@ -49,15 +114,47 @@ fn links_in(book: Book, band: Band) -> Links {
 
   replaces = graph.Graph.from_edges(parts.size, lines.keys())
     else panic("every link is between two of the band's parts")
-  Links { parts, lines, replaces }
+  Links { parts, nodes, lines, replaces }
+}
+
+spec fn Links.go_down(self, tangles: [u32]) -> Bool {
+  every (newer, older), _ in @lines {
+    tangles.get(newer) is some(from) and tangles.get(older) is some(to) and from >= to
+  }
+}
+
+// Gives each node a number, which it shares with those that it's on a loop with. The graph package
+// doesn't prove the order of these numbers, and our proof rests on it, so it's checked here.
+fn Links.tangles(self) -> List<u32> {
+  claim @go_down(result)
+
+  tangles = @replaces.strongly_connected_components().labels
+  for (newer, older), _ in @lines {
+    if tangles[newer] < tangles[older] { panic("no link leads to a higher component") }
+  }
+
+  tangles
+}
+
+spec fn Links.one_way_links_leave(self, tangles: [u32]) -> Bool {
+  every (newer, older), _ in @lines {
+    @lines.has((older, newer)) or tangles.get(newer) != tangles.get(older)
+  }
 }
 
 // Returns one of the one-way links from each tangle that has any. All of them would repeat the
 // same loop many times over.
-fn Links.contradicted(self) -> List<(Int, Int)> {
-  tangles = @replaces.strongly_connected_components().labels
+fn Links.contradicted(self, tangles: [u32]) -> List<(Int, Int)> {
+  claim if result.is_empty() { @one_way_links_leave(tangles) }
+
   var found = Map<u32, (Int, Int)>()
   for (newer, older), _ in @lines {
+    invariant every (a, b), _ in @lines {
+      if found.is_empty() and not _rest.has((a, b)) {
+        @lines.has((b, a)) or tangles.get(a) != tangles.get(b)
+      }
+    }
+
     if tangles[newer] == tangles[older] and not @lines.has((older, newer)) {
       _ = found.get_or_insert(tangles[newer], (newer, older))
     }

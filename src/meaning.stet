@@ -95,3 +95,8 @@ pub spec fn have_same_rows(book: Book, a: ModelYear, b: ModelYear) -> Bool {
       }
   }
 }
+
+// A row says that `newer` replaces `older`, and none says the reverse.
+pub spec fn is_one_way(book: Book, newer: PartId, older: PartId, at: ModelYear) -> Bool {
+  is_recorded(book, newer, older, at) and not is_recorded(book, older, newer, at)
+}

@@ -265,3 +265,50 @@ proof fn same_chains(book: Book, a: ModelYear, b: ModelYear, rows: Int) {
 
   if rows >= 0 { same_chains(book, a, b, rows - 1) }
 }
+
+pub spec fn no_row_lowers(book: Book, at: ModelYear, rank: fn(PartId) -> Int) -> Bool {
+  every part: PartId {
+    every needed: PartId {
+      if fits(book, part, at) and fits(book, needed, at) and is_recorded(book, part, needed, at) {
+        rank(part) >= rank(needed)
+      }
+    }
+  }
+}
+
+// This is how to show that there's no chain between two parts.
+pub proof fn no_chain_lowers(
+  book: Book,
+  at: ModelYear,
+  rank: fn(PartId) -> Int,
+  part: PartId,
+  needed: PartId,
+) {
+  require no_row_lowers(book, at, rank), can_replace(book, part, needed, at)
+  claim fits(book, part, at), fits(book, needed, at), rank(part) >= rank(needed)
+
+  prove every length: Length {
+    if replaces_within(book, part, needed, at, length.rows) {
+      fits(book, part, at) and fits(book, needed, at) and rank(part) >= rank(needed)
+    }
+  } by {
+    no_chain_lowers_within(book, at, rank, needed, length.rows)
+  }
+}
+
+proof fn no_chain_lowers_within(
+  book: Book,
+  at: ModelYear,
+  rank: fn(PartId) -> Int,
+  needed: PartId,
+  rows: Int,
+) {
+  require no_row_lowers(book, at, rank)
+  claim every part: PartId {
+    if replaces_within(book, part, needed, at, rows) {
+      fits(book, part, at) and fits(book, needed, at) and rank(part) >= rank(needed)
+    }
+  }
+
+  if rows >= 0 { no_chain_lowers_within(book, at, rank, needed, rows - 1) }
+}
