@@ -13,33 +13,192 @@ pub data Substitution { one_way: List<Span> = [], either_way: List<Span> = [] }
 // For each family that's needed, the families that can stand in for it.
 pub type Substitutions = SideTable<FamilyId, Map<FamilyId, Substitution>>
 
+// That one family will do for another on one model year.
+pub data Offer { source: FamilyId, needed: FamilyId, at: ModelYear }
+
+pub spec fn is_listed_as(found: Substitutions, offer: Offer, is_either_way: Bool) -> Bool {
+  sources = found.items.get(Int(offer.needed)) else return false
+  listed = sources.get(offer.source) else return false
+  spans_cover(if is_either_way { listed.either_way } else { listed.one_way }, offer.at)
+}
+
+pub spec fn is_listed(found: Substitutions, offer: Offer) -> Bool {
+  is_listed_as(found, offer, true) or is_listed_as(found, offer, false)
+}
+
+// Some part of the one family can replace some part of the other.
+pub spec fn has_chain(
+  book: Book,
+  families: [Family],
+  source: FamilyId,
+  needed: FamilyId,
+  at: ModelYear,
+) -> Bool {
+  opaque
+  any part: PartId {
+    is_member(families, source, part) and any other: PartId {
+      is_member(families, needed, other) and can_replace(book, part, other, at)
+    }
+  }
+}
+
+spec fn is_supported(book: Book, families: [Family], offer: Offer) -> Bool {
+  offer.source != offer.needed and has_chain(book, families, offer.source, offer.needed, offer.at)
+}
+
+pub spec fn lists_just_the_supported(book: Book, families: [Family], found: Substitutions) -> Bool {
+  every offer: Offer {
+    is_listed(found, offer)
+      == (is_listed_year(book, offer.at) and is_supported(book, families, offer))
+  }
+}
+
+pub spec fn either_way_is_true(book: Book, families: [Family], found: Substitutions) -> Bool {
+  every offer: Offer {
+    if is_listed_as(found, offer, true) {
+      has_chain(book, families, offer.needed, offer.source, offer.at)
+    }
+  }
+}
+
 pub fn substitutions_in(book: Book, bands: [Band], catalog: Catalog) -> Substitutions {
   proved require are_bands_of(book, bands)
+  claim lists_just_the_supported(book, catalog.families, result)
+  claim either_way_is_true(book, catalog.families, result)
 
   var found = SideTable<FamilyId, Map<FamilyId, Substitution>>.filled(catalog.families, Map())
-  for band in bands {
-    families = band.groups.map(group => Set.of(group.map(part => catalog.family_of(part))))
-    stand_ins = stand_ins_by_group(book, band)
-    for group, needed_families in families {
-      for reached in stand_ins[group] {
-        for needed in needed_families {
-          for substitute in families[reached] {
-            if substitute == needed { continue }
-
-            // Loops were refused, so no chain leads back from another group.
-            edit substitution = found[needed].get_or_insert(substitute, Substitution {})
-            substitution.add(band.span, is_either_way: reached == group)
-          }
-        }
-      }
+  for done, band in bands {
+    invariant every offer: Offer {
+      is_listed(found, offer)
+        == (is_supported(book, catalog.families, offer)
+          and any earlier in bands[..done] { earlier.span.covers(offer.at) })
     }
+
+    add_band(edit found, book, band, catalog)
   }
 
   found
 }
 
-fn Substitution.add(edit self, span: Span, is_either_way: Bool) {
-  edit spans = if is_either_way { @either_way } else { @one_way }
+fn add_band(edit found: Substitutions, book: Book, band: Band, catalog: Catalog) {
+  proved require holds_throughout(book, band), either_way_is_true(book, catalog.families, found)
+  claim either_way_is_true(book, catalog.families, found)
+  claim every offer: Offer {
+    is_listed(found, offer)
+      == (is_listed(old found, offer)
+        or (band.span.covers(offer.at) and is_supported(book, catalog.families, offer)))
+  }
+
+  families = band.groups.map(group => families_of(catalog, group))
+  prove band.span.covers(band.first_year())
+  stand_ins = stand_ins_by_group(book, band)
+  proof groups_give_offers(book, band, catalog.families, families, stand_ins)
+  for group, needed in families {
+    invariant either_way_is_true(book, catalog.families, found)
+    invariant every offer: Offer {
+      is_listed(found, offer)
+        == (is_listed(old found, offer)
+          or (is_on(offer, band.span) and any earlier in 0..group {
+            joins(offer, families, stand_ins[earlier], families[earlier])
+          }))
+    }
+
+    spec before = found
+    for done, reached in stand_ins[group] {
+      invariant either_way_is_true(book, catalog.families, found)
+      invariant every offer: Offer {
+        is_listed(found, offer)
+          == (is_listed(before, offer)
+            or (is_on(offer, band.span)
+              and joins(offer, families, stand_ins[group][..done], needed)))
+      }
+
+      // Loops were refused, so no chain leads back from another group.
+      add_offers(edit found, families[reached], needed, band.span, is_either_way: reached == group)
+    }
+  }
+}
+
+spec fn are_families_of(families: [Family], parts: [PartId], ids: Set<FamilyId>) -> Bool {
+  every id: FamilyId {
+    ids.has(id) == any part in parts { is_member(families, id, part) }
+  }
+}
+
+fn families_of(catalog: Catalog, parts: [PartId]) -> Set<FamilyId> {
+  claim are_families_of(catalog.families, parts, result)
+
+  Set.of(parts.map(part => catalog.family_of(part)))
+}
+
+spec fn is_on(offer: Offer, span: Span) -> Bool {
+  offer.source != offer.needed and span.covers(offer.at)
+}
+
+fn add_offers(
+  edit found: Substitutions,
+  sources: Set<FamilyId>,
+  needs: Set<FamilyId>,
+  span: Span,
+  is_either_way: Bool,
+) {
+  claim every offer: Offer {
+    is_listed_as(found, offer, not is_either_way)
+      == is_listed_as(old found, offer, not is_either_way)
+  }
+
+  claim every offer: Offer {
+    is_listed_as(found, offer, is_either_way)
+      == (is_listed_as(old found, offer, is_either_way)
+        or (is_on(offer, span) and sources.has(offer.source) and needs.has(offer.needed)))
+  }
+
+  for needed in needs {
+    invariant every offer: Offer {
+      is_listed_as(found, offer, is_either_way)
+        == (is_listed_as(old found, offer, is_either_way)
+          or (is_on(offer, span)
+            and sources.has(offer.source)
+            and needs.has(offer.needed)
+            and not _rest.has(offer.needed)))
+    }
+
+    spec before = found
+    for source in sources {
+      invariant every offer: Offer {
+        is_listed_as(found, offer, is_either_way)
+          == (is_listed_as(before, offer, is_either_way)
+            or (is_on(offer, span)
+              and sources.has(offer.source)
+              and offer.needed == needed
+              and not _rest.has(offer.source)))
+      }
+
+      if source != needed { add_offer(edit found, source, needed, span, is_either_way) }
+    }
+  }
+}
+
+fn add_offer(
+  edit found: Substitutions,
+  source: FamilyId,
+  needed: FamilyId,
+  span: Span,
+  is_either_way: Bool,
+) {
+  claim every offer: Offer {
+    every way: Bool {
+      is_listed_as(found, offer, way)
+        == (is_listed_as(old found, offer, way)
+          or (way == is_either_way
+            and offer.source == source
+            and offer.needed == needed
+            and span.covers(offer.at)))
+    }
+  }
+
+  edit listed = found[needed].get_or_insert(source, Substitution {})
+  edit spans = if is_either_way { listed.either_way } else { listed.one_way }
   book.add_span(edit spans, span)
 }
 

@@ -312,3 +312,10 @@ proof fn no_chain_lowers_within(
 
   if rows >= 0 { no_chain_lowers_within(book, at, rank, needed, rows - 1) }
 }
+
+pub proof fn both_fit(book: Book, part: PartId, needed: PartId, at: ModelYear) {
+  require can_replace(book, part, needed, at)
+  claim fits(book, part, at), fits(book, needed, at)
+
+  no_chain_lowers(book, at, _ => 0, part, needed)
+}

@@ -120,3 +120,91 @@ proof fn replace_through(
     meaning.join_chains(book, part, b, other, at)
   }
 }
+
+// The offer is from a family of one of the chosen groups, for one of those in `needs`.
+spec fn joins(
+  offer: Offer,
+  by_group: [Set<FamilyId>],
+  chosen: [Int],
+  needs: Set<FamilyId>,
+) -> Bool {
+  needs.has(offer.needed) and any group in chosen {
+    by_group.get(group) is some(sources) and sources.has(offer.source)
+  }
+}
+
+proof fn groups_give_offers(
+  book: Book,
+  band: Band,
+  families: [Family],
+  by_group: [Set<FamilyId>],
+  stand_ins: [List<Int>],
+) {
+  require holds_throughout(book, band),
+    by_group.size == band.groups.size,
+    stand_ins.size == band.groups.size
+  require every i, group in band.groups { are_families_of(families, group, by_group[i]) }
+  require every i, group in band.groups {
+    are_stand_ins(book, band.groups, stand_ins[i], group, band.first_year())
+  }
+
+  claim every offer: Offer {
+    if band.span.covers(offer.at) {
+      has_chain(book, families, offer.source, offer.needed, offer.at)
+          == (any i in 0..by_group.size { joins(offer, by_group, stand_ins[i], by_group[i]) })
+        and every ids in by_group {
+          if ids.has(offer.source) and ids.has(offer.needed) {
+            has_chain(book, families, offer.needed, offer.source, offer.at)
+          }
+        }
+    }
+  } by {
+    prove are_groups_of(book, band.groups, offer.at)
+    meaning.same_rows_mean_the_same(book, band.first_year(), offer.at)
+    groups_give_offer(book, band.groups, families, by_group, stand_ins, offer)
+  }
+}
+
+proof fn groups_give_offer(
+  book: Book,
+  groups: [List<PartId>],
+  families: [Family],
+  by_group: [Set<FamilyId>],
+  stand_ins: [List<Int>],
+  offer: Offer,
+) {
+  require are_groups_of(book, groups, offer.at),
+    by_group.size == groups.size,
+    stand_ins.size == groups.size
+  require every i, group in groups { are_families_of(families, group, by_group[i]) }
+  require every i, group in groups { are_stand_ins(book, groups, stand_ins[i], group, offer.at) }
+  claim has_chain(book, families, offer.source, offer.needed, offer.at)
+    == any i in 0..by_group.size { joins(offer, by_group, stand_ins[i], by_group[i]) }
+  claim every ids in by_group {
+    if ids.has(offer.source) and ids.has(offer.needed) {
+      has_chain(book, families, offer.needed, offer.source, offer.at)
+    }
+  }
+
+  prove every i in 0..by_group.size {
+    if joins(offer, by_group, stand_ins[i], by_group[i]) {
+      has_chain(book, families, offer.source, offer.needed, offer.at)
+    }
+  }
+
+  prove every part: PartId {
+    every other: PartId {
+      if is_member(families, offer.source, part)
+          and is_member(families, offer.needed, other)
+          and can_replace(book, part, other, offer.at) {
+        any i in 0..by_group.size { joins(offer, by_group, stand_ins[i], by_group[i]) }
+      }
+    }
+  } by {
+    meaning.both_fit(book, part, other, offer.at)
+    if groups.find_where(group => group.has(other)) is some(i) {
+      prove is_in_any(groups, stand_ins[i], part)
+      prove joins(offer, by_group, stand_ins[i], by_group[i])
+    }
+  }
+}
