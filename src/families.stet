@@ -74,7 +74,7 @@ spec fn is_interchangeable(bands: [Band], parts: [PartId]) -> Bool {
   }
 }
 
-spec fn is_one_kind(book: Book, parts: [PartId]) -> Bool {
+pub spec fn is_one_kind(book: Book, parts: [PartId]) -> Bool {
   parts.all(part => is_listed_kit(book, part)) or parts.all(part => not is_listed_kit(book, part))
 }
 

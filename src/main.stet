@@ -45,10 +45,10 @@ fn main() -> u8 {
     return io.report(1, "partsbook: the book has mistakes, so nothing was written")
   }
 
-  save_files(options.out.path(), remodeled.files) catch e {
+  save_files(options.out.path(), remodeled.files()) catch e {
     return io.report(3, "partsbook: couldn't save the results: {e}")
   }
 
-  Console.print(remodeled.summary)
+  Console.print(remodeled.summary())
   0
 }

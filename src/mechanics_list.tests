@@ -3,7 +3,7 @@ import ./samples { Sample }
 
 // The list's lines, without the heading and the blank ones.
 fn list_for(sample: Sample) -> List<Text> {
-  text = remodel.remodel(sample.texts()).files["mechanics_list.txt"]
+  text = remodel.remodel(sample.texts()).files()["mechanics_list.txt"]
   text.trim_prefix(heading).lines().filter(line => not line.is_empty()).map(line => "{line}")
 }
 

@@ -2,7 +2,7 @@ import ./remodel
 import ./samples { Sample }
 
 fn queries_on(sample: Sample) -> List<Text> {
-  remodel.remodel(sample.texts()).files["queries.txt"].lines().map(line => "{line}")
+  remodel.remodel(sample.texts()).files()["queries.txt"].lines().map(line => "{line}")
 }
 
 test "a part with no vehicle is queried, and gains none from its kit" {

@@ -1,39 +1,96 @@
 // The whole job, from the text of the book's sheets to the text of the files to write.
 import ./bands
+import ./book { Book }
 import ./exports
-import ./families
+import ./families { Catalog }
 import ./loops
 import ./mechanics_list { mechanics_list }
 import ./queries { queries }
 import ./reading
 import ./sheets { Sheet }
 import ./stock
-import ./substitutions { substitutions_in }
+import ./substitutions { Substitutions, substitutions_in }
 
-pub data Remodeled { files: Map<Text, Text>, summary: Text }
+// Only `remodel` makes one of these, so its claims cover whatever is written.
+pub type Remodeled {
+  book: Book,
+  catalog: Catalog,
+  on_hand: List<i128>,
+  offers: Substitutions,
+  questions: List<Text>,
+}
 
 pub fn remodel(texts: Map<Sheet, Text>) -> Remodeled {
+  spec given = result.book
+  spec made = result.catalog.families
+
+  // The rest of the claims are about the book that was read.
+  claim if succeeds {
+    reading.read_book(texts) returns read and identical(read, given)
+  }
+
+  // Parts share a family only when each can replace every other on all the family's vehicles.
+  claim if succeeds {
+    every family in made { families.swaps_on_all_vehicles(given, family) }
+  }
+
+  // No part gains a model year that its records don't support, or loses one that they do.
+  claim if succeeds {
+    every family in made { families.has_supported_vehicles(given, family) }
+  }
+
+  // Each part is listed once, with just the count from its own stock rows.
+  claim if succeeds {
+    families.lists_each_part_once(given, made) and stock.are_counts_of(given, result.on_hand)
+  }
+
+  // Adding up every family's stock gives the total of the stock sheet.
+  claim if succeeds {
+    made.sum(family => stock.total_of(family.parts, result.on_hand))
+      == given.stock.sum(row => row.count)
+  }
+
+  // A family has only loose parts, or only kits that each hold just the family's contents.
+  claim if succeeds {
+    families.lists_true_contents(given, made)
+      and every family in made { families.is_one_kind(given, family.parts) }
+  }
+
+  // One family is offered for another on just the model years where a chain allows it.
+  claim if succeeds {
+    substitutions.lists_just_the_supported(given, made, result.offers)
+  }
+
+  // An offer is only marked "either way" where a chain leads back too.
+  claim if succeeds { substitutions.either_way_is_true(given, made, result.offers) }
+
   book = reading.read_book(texts)
   year_bands = bands.bands_of(book)
   loops.refuse_loops(book, year_bands)
   catalog = families.catalog_of(book, year_bands)
   on_hand = stock.on_hand(book)
-  substitutions = substitutions_in(book, year_bands, catalog)
+  offers = substitutions_in(book, year_bands, catalog)
   questions = queries(book, year_bands, catalog)
+  proof stock.families_have_it_all(book, catalog.families, on_hand)
+  Remodeled { book, catalog, on_hand, offers, questions }
+}
 
+pub fn Remodeled.files(self) -> Map<Text, Text> {
   var files = Map<Text, Text>()
-  files["families.csv"] = exports.members(book, catalog)
-  files["family_vehicles.csv"] = exports.vehicles(book, catalog)
-  files["kit_contents.csv"] = exports.kit_contents(catalog)
-  files["opening_stock.csv"] = exports.opening_stock(book, catalog, on_hand)
-  files["mechanics_list.txt"] = mechanics_list(book, catalog, substitutions, on_hand)
-  files["queries.txt"] = questions.map(question => "{question}\n").join("")
+  files["families.csv"] = exports.members(@book, @catalog)
+  files["family_vehicles.csv"] = exports.vehicles(@book, @catalog)
+  files["kit_contents.csv"] = exports.kit_contents(@catalog)
+  files["opening_stock.csv"] = exports.opening_stock(@book, @catalog, @on_hand)
+  files["mechanics_list.txt"] = mechanics_list(@book, @catalog, @offers, @on_hand)
+  files["queries.txt"] = @questions.map(question => "{question}\n").join("")
+  files
+}
 
-  summary = """
-    Parts:          {book.parts.size}
-    Families:       {catalog.families.size}
-    Opening stock:  {on_hand.sum()}
-    Queries:        {questions.size}
+pub fn Remodeled.summary(self) -> Text {
+  """
+    Parts:          {@book.parts.size}
+    Families:       {@catalog.families.size}
+    Opening stock:  {@on_hand.sum()}
+    Queries:        {@questions.size}
     """
-  Remodeled { files, summary }
 }

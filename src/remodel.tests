@@ -33,8 +33,8 @@ fn compare_with_model(seed: u64) -> Set<Text> {
   expect contradicted.is_empty()
   expected = Expected.of(given)
   files = expected.files()
-  expect remodeled.files == files
-  expect remodeled.summary == expected.summary()
+  expect remodeled.files() == files
+  expect remodeled.summary() == expected.summary()
 
   var met = Set.of(telltales.filter(words => files.any((_, text) => text.contains(words))))
   for parts in expected.families {
