@@ -3,13 +3,14 @@ import ./bands
 import ./book { Book }
 import ./exports
 import ./families { Catalog }
+import ./harms
 import ./loops
 import ./mechanics_list { mechanics_list }
 import ./queries { queries }
 import ./reading
 import ./sheets { Sheet }
 import ./stock
-import ./substitutions { Substitutions, substitutions_in }
+import ./substitutions { Offer, Substitutions, is_listed, substitutions_in }
 
 // Only `remodel` makes one of these, so its claims cover whatever is written.
 pub type Remodeled {
@@ -64,6 +65,17 @@ pub fn remodel(texts: Map<Sheet, Text>) -> Remodeled {
   // An offer is only marked "either way" where a chain leads back too.
   claim if succeeds { substitutions.either_way_is_true(given, made, result.offers) }
 
+  // Neither a family nor the mechanic's list ever leads to a harmful swap.
+  claim if succeeds {
+    every family in made { harms.is_safe_family(given, family) }
+  }
+
+  claim if succeeds {
+    every offer: Offer {
+      if is_listed(result.offers, offer) { harms.is_safe_offer(given, made, offer) }
+    }
+  }
+
   book = reading.read_book(texts)
   year_bands = bands.bands_of(book)
   loops.refuse_loops(book, year_bands)
@@ -72,6 +84,7 @@ pub fn remodel(texts: Map<Sheet, Text>) -> Remodeled {
   offers = substitutions_in(book, year_bands, catalog)
   questions = queries(book, year_bands, catalog)
   proof stock.families_have_it_all(book, catalog.families, on_hand)
+  proof harms.all_is_safe(book, catalog.families, offers)
   Remodeled { book, catalog, on_hand, offers, questions }
 }
 

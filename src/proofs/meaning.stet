@@ -319,3 +319,10 @@ pub proof fn both_fit(book: Book, part: PartId, needed: PartId, at: ModelYear) {
 
   no_chain_lowers(book, at, _ => 0, part, needed)
 }
+
+pub proof fn fit_has_no_misfit_row(book: Book, part: PartId, at: ModelYear) {
+  require fits(book, part, at)
+  claim not has_misfit_row(book, part, at)
+
+  if has_misfit_row(book, part, at) { barred_by_chain(book, part, at, Length { rows: 1 }) }
+}

@@ -1,0 +1,39 @@
+// What would hurt a mechanic who trusted the results, in terms of single rows of the book. These
+// would catch a mistake in meaning.stet, which the other claims would share.
+part proofs/harms
+
+import ./book { Book, ModelYear, PartId, is_listed_kit, only_kits_replace_kits, spans_cover }
+import ./families { Family, has_supported_vehicles, is_member, swaps_on_all_vehicles }
+import ./loops { has_no_loops }
+import ./meaning { can_replace, fits, has_misfit_row, is_listed_year, is_one_way }
+import ./substitutions { Offer, Substitutions, is_listed, lists_just_the_supported }
+
+// Fitting `part` in place of `needed` has a chain behind it. It turns no one-way row around, goes
+// against no "does not fit" row, and doesn't give a loose part for a kit.
+spec fn is_safe_swap(book: Book, part: PartId, needed: PartId, at: ModelYear) -> Bool {
+  opaque
+  can_replace(book, part, needed, at)
+    and not is_one_way(book, needed, part, at)
+    and not has_misfit_row(book, part, at)
+    and (is_listed_kit(book, part) or not is_listed_kit(book, needed))
+}
+
+pub spec fn is_safe_family(book: Book, family: Family) -> Bool {
+  every at: ModelYear {
+    every part in family.parts {
+      every needed in family.parts {
+        if spans_cover(family.vehicles, at) { is_safe_swap(book, part, needed, at) }
+      }
+    }
+  }
+}
+
+// It's safe whichever members of the two families are meant.
+pub spec fn is_safe_offer(book: Book, families: [Family], offer: Offer) -> Bool {
+  opaque
+  source = families.get(Int(offer.source)) else return false
+  needed = families.get(Int(offer.needed)) else return false
+  every part in source.parts {
+    every other in needed.parts { is_safe_swap(book, part, other, offer.at) }
+  }
+}
