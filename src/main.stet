@@ -17,6 +17,14 @@ data Options {
 
 Options is cli.Cli { book as "BOOK", out as "OUT" }
 
+// Files are written in one way, at most once, and are those of a book that wasn't refused.
+claim never uses files except [files.read, save_files]
+
+claim before save_files(_, files) {
+  not save_files called
+    and any remodel.remodel(_) returned remodeled { identical(files, remodeled.files()) }
+}
+
 // Every sheet has to be there. A misnamed kits.csv would otherwise turn kits into loose parts.
 fn load_sheets(folder: Path) -> Map<Sheet, Text> {
   var texts = Map<Sheet, Text>()
@@ -38,6 +46,10 @@ fn save_files(folder: Path, files: Map<Text, Text>) {
 }
 
 fn main() -> u8 {
+  // A refusal or a failed save is never reported as a success.
+  claim if remodel.remodel failed _ { result == 1 }
+  claim if save_files failed _ { result == 3 }
+
   options = cli.read<Options>("partsbook") catch e { return cli.report(e) }
   texts = load_sheets(options.book.path()) catch e { return io.report(2, "partsbook: {e}") }
   remodeled = remodel.remodel(texts) catch refusal {
