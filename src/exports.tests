@@ -1,0 +1,56 @@
+// Cells and numbers that the model's books don't have.
+import csv
+import ./remodel
+import ./samples { Sample }
+
+// Reads a file back, without its header, and puts a bar between the cells.
+fn read_back(sample: Sample, file: Str) -> List<Text> {
+  csv.rows(remodel.remodel(sample.texts()).files()[file], ',')[1..].map(row => row.join("|"))
+}
+
+test "a comma or a quote in a name doesn't move a count or a year to another column" {
+  sample = Sample {
+    vehicles: [`"Hiace, ""Shark""",2005,2015`],
+    parts: [`"12,5 mm","1/2"" stud, Ø12"`],
+    fits: [`"12,5 mm",fits,"Hiace, ""Shark""",2008,`],
+    stock: [`"12,5 mm",7`],
+  }
+
+  expect read_back(sample, "families.csv") == [`F0001|loose|12,5 mm|1/2" stud, Ø12`]
+  expect read_back(sample, "family_vehicles.csv") == [`F0001|Hiace, "Shark"|2008|2015`]
+  expect read_back(sample, "opening_stock.csv") == ["F0001|12,5 mm|7"]
+}
+
+test "the largest counts and quantities are written exactly" {
+  (most, twice) = (Int.max_value(), "18446744073709551614")
+  sample = Sample {
+    parts: ["A,", "B,", "K,"],
+    fits: ["A,fits,Hiace,,"],
+    replacements: ["B,same as,A,,,"],
+    kits: ["K,A,{most}", "K,B,{most}"],
+    stock: ["A,{most}", "B,{most}", "K,{most}", "K,{most}"],
+  }
+
+  expect read_back(sample, "kit_contents.csv") == ["F0002|F0001|{twice}"]
+  expect read_back(sample, "opening_stock.csv")
+    == ["F0001|A|{most}", "F0001|B|{most}", "F0002|K|{twice}"]
+  remodeled = remodel.remodel(sample.texts())
+  expect remodeled.files()["mechanics_list.txt"].contains("Need F0001: A or B, {twice} in stock\n")
+  expect remodeled.summary().contains("Opening stock:  36893488147419103228\n")
+}
+
+test "the first and last possible years are written, and the ones between aren't gained" {
+  sample = Sample {
+    vehicles: ["Any,1000,9999"],
+    parts: ["A,", "B,"],
+    fits: ["A,fits,Any,9999,", "A,fits,Any,,1000", "B,fits,Any,,", "B,does not fit,Any,1001,9998"],
+    replacements: ["B,same as,A,,,"],
+  }
+
+  expect read_back(sample, "family_vehicles.csv") == ["F0001|Any|1000|1000", "F0001|Any|9999|9999"]
+}
+
+test "an empty book gives files with just their headers" {
+  file = each("families.csv", "family_vehicles.csv", "kit_contents.csv", "opening_stock.csv")
+  expect read_back(Sample { vehicles: [], parts: [] }, file) == []
+}
