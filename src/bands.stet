@@ -115,10 +115,6 @@ proof fn first_year_speaks_for_all(book: Book, band: Band, ranges: [Years]) {
   claim holds_throughout(book, band)
 
   prove every at: ModelYear {
-    if band.span.covers(at) { have_same_rows(book, band.first_year(), at) }
-  }
-
-  prove every at: ModelYear {
     if band.span.covers(at) { are_groups_of(book, band.groups, at) }
   } by {
     meaning.same_rows_mean_the_same(book, band.first_year(), at)

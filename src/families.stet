@@ -207,8 +207,6 @@ fn parts_by_depth(book: Book) -> List<List<PartId>> {
 
   var levels = List<List<PartId>>()
   for id: PartId, listed in book.parts {
-    invariant every part: PartId { times_among(levels, part) == Int(Int(part) < Int(id)) }
-
     while levels.size <= listed.depth { levels.push([]) }
     levels[listed.depth].push(id)
   }

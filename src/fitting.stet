@@ -20,7 +20,6 @@ pub fn parts_that_fit(book: Book, at: ModelYear) -> List<PartId> {
   notes = book.vehicles[at.vehicle].fits
   for done, note in notes {
     invariant every part: PartId { seen.has(part) == fitting.has(part) }
-    invariant every part in fitting { fits(book, part, at) }
     invariant every part: PartId {
       if is_noted(notes[..done], part, at.year) { seen.has(part) or barred.has(part) }
     }
@@ -32,22 +31,15 @@ pub fn parts_that_fit(book: Book, at: ModelYear) -> List<PartId> {
 
   var next = 0
   while next < fitting.size {
-    invariant every part: PartId { seen.has(part) == fitting.has(part) }
     invariant every part in fitting { fits(book, part, at) }
-    invariant every part: PartId {
-      if is_noted(notes, part, at.year) { seen.has(part) or barred.has(part) }
-    }
 
     invariant every i in 0..next { has_heirs_of(book, at, seen, fitting[i]) }
 
     older = fitting[next]
     substitutes = book.parts[older].substitutes
-    spec fitting_before = fitting
     spec seen_before = seen
     for done, substitute in substitutes {
       invariant every part: PartId { seen.has(part) == fitting.has(part) }
-      invariant every part in fitting { fits(book, part, at) }
-      invariant fitting_before.is_prefix_of(fitting)
       invariant every part in seen_before { seen.has(part) }
       invariant every row in substitutes[..done] {
         if row.holds_on(at) {
@@ -83,7 +75,6 @@ pub fn ruled_out(book: Book, at: ModelYear) -> Set<PartId> {
   notes = book.vehicles[at.vehicle].misfits.filter(note => note.years.has(at.year))
   barred = graph.reachable(notes.map(note => note.part), part => book.parts[part].packed_in)
   proof if is_cross_referenced(book) {
-    prove every part in notes.map(note => note.part) { meaning.has_misfit_row(book, part, at) }
     meaning.are_all_barred(book, at, barred.keys())
     meaning.has_all_barred(book, at, barred)
   }

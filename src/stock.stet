@@ -66,9 +66,6 @@ proof fn share_is_a_multiple(row: Counted, parts: [PartId]) {
   if parts.last() is some(last) {
     earlier = parts[..parts.size - 1]
     share_is_a_multiple(row, earlier)
-    prove parts.count_of(row.part) == earlier.count_of(row.part) + Int(last == row.part)
-    prove share_of(row, parts)
-      == share_of(row, earlier) + if last == row.part { row.count } else { 0 }
   }
 }
 
@@ -80,8 +77,6 @@ proof fn shares_add_up(families: [Family], row: Counted) {
 proof fn total_by_rows(book: Book, parts: [PartId], counts: [i128]) {
   require are_counts_of(book, counts), every row in book.stock { Int(row.part) < book.parts.size }
   claim total_of(parts, counts) == book.stock.sum(row => share_of(row, parts))
-
-  prove total_of(parts, counts) == parts.sum(part => counted(book.stock, Int(part)))
 
   sum_by_rows_or_columns(
     parts,

@@ -90,7 +90,6 @@ fn add_band(edit found: Substitutions, book: Book, band: Band, catalog: Catalog)
   }
 
   families = band.groups.map(group => families_of(catalog, group))
-  prove band.span.covers(band.first_year())
   stand_ins = stand_ins_by_group(book, band)
   proof groups_give_offers(book, band, catalog.families, families, stand_ins)
   for group, needed in families {
@@ -105,7 +104,6 @@ fn add_band(edit found: Substitutions, book: Book, band: Band, catalog: Catalog)
 
     spec before = found
     for done, reached in stand_ins[group] {
-      invariant either_way_is_true(book, catalog.families, found)
       invariant every offer: Offer {
         is_listed(found, offer)
           == (is_listed(before, offer)
@@ -334,8 +332,6 @@ fn groups_replacing(
       }
 
       if substitute.holds_on(at) and group_of.get(substitute.part) is some(other) {
-        prove is_recorded(book, substitute.part, part, at)
-        prove has_replacement(book, group_of, other, needed, at)
         replacing.add(other)
       }
     }

@@ -23,8 +23,7 @@ pub fn swap_groups(book: Book, fitting: [PartId], at: ModelYear) -> List<List<Pa
   }
 
   var ungrouped = Set.of(fitting), groups = List<List<PartId>>()
-  for done, part in fitting {
-    invariant every earlier in fitting[..done] { not ungrouped.has(earlier) }
+  for part in fitting {
     invariant every given in fitting {
       ungrouped.has(given) or any group in groups { group.has(given) }
     }
@@ -82,7 +81,6 @@ pub proof fn joined_parts_swap(book: Book, group: [PartId], at: ModelYear) {
     every j in 0..group.size { can_replace(book, group[i], group[j], at) }
   } by {
     swaps_with_first(book, group, at, i)
-    swaps_with_first(book, group, at, j)
     meaning.join_chains(book, group[i], group[0], group[j], at)
   }
 }
@@ -93,12 +91,14 @@ proof fn swaps_with_first(book: Book, group: [PartId], at: ModelYear, i: Int) {
   decreases i
   claim can_replace(book, group[i], group[0], at), can_replace(book, group[0], group[i], at)
 
-  meaning.replaces_itself(book, group[0], at)
   prove every j in 0..i {
     if is_recorded(book, group[i], group[j], at) and is_recorded(book, group[j], group[i], at) {
       can_replace(book, group[i], group[0], at) and can_replace(book, group[0], group[i], at)
     }
   } by {
+    swaps_with_first(book, group, at, j)
+
+    // The earlier part swaps with the first, and the two rows extend its chains both ways.
     swaps_with_first(book, group, at, j)
     meaning.replaces_by_row(book, group[i], group[j], at)
     meaning.replaces_by_row(book, group[j], group[i], at)

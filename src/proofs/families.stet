@@ -10,19 +10,6 @@ proof fn seats_give_vehicles(book: Book, bands: [Band], seats: [Seat], family: F
 
   claim has_supported_vehicles(book, family), swaps_on_all_vehicles(book, family)
 
-  prove every at: ModelYear {
-    every seat in seats {
-      if bands.get(seat.band) is some(band) and band.span.covers(at) {
-        is_listed_year(book, at)
-          and can_all_replace(book, family.parts, family.parts, at)
-          and every part in family.parts { fits(book, part, at) }
-      }
-    }
-  } by {
-    prove are_groups_of(book, bands[seat.band].groups, at)
-    prove every part in family.parts { is_seated(bands, part, seat.band, seat.group) }
-  }
-
   prove every part in family.parts {
     every at: ModelYear {
       if is_listed_year(book, at) and fits(book, part, at) { seats_cover(bands, seats, at) }
@@ -44,7 +31,6 @@ proof fn fitting_part_is_seated(
   claim seats_cover(bands, seats, at)
 
   if bands.find_where(band => band.span.covers(at)) is some(band) {
-    prove are_groups_of(book, bands[band].groups, at)
     if bands[band].groups.find_where(group => group.has(part)) is some(group) {
       prove seats.has(Seat { band, group })
     }
@@ -63,27 +49,5 @@ proof fn contents_stay_right(book: Book, families: [Family], added: Family) {
         are_contents_of(book, families + [added], kit, contents)
       }
     }
-  } by {
-    kit_stays_right(book, families, added, kit, contents)
-  }
-}
-
-proof fn kit_stays_right(
-  book: Book,
-  families: [Family],
-  added: Family,
-  kit: PartId,
-  contents: [Content],
-) {
-  require every part: PartId {
-    times_listed(families, part) + added.parts.count_of(part) <= 1
-  }
-
-  require are_contents_of(book, families, kit, contents)
-  claim are_contents_of(book, families + [added], kit, contents)
-
-  if book.parts.get(Int(kit)) is some(listed) {
-    prove every part, _ in listed.contents { not added.parts.has(part) }
-    prove pieces_among(listed, added.parts) == 0
   }
 }

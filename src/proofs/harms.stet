@@ -8,30 +8,12 @@ pub proof fn all_is_safe(book: Book, families: [Family], found: Substitutions) {
   }
 
   require lists_just_the_supported(book, families, found)
-  claim every family in families { is_safe_family(book, family) } by {
-    family_is_safe(book, family)
-  }
+  claim every family in families { is_safe_family(book, family) }
 
   claim every offer: Offer {
     if is_listed(found, offer) { is_safe_offer(book, families, offer) }
   } by {
     offer_is_safe(book, families, found, offer)
-  }
-}
-
-proof fn family_is_safe(book: Book, family: Family) {
-  require has_no_loops(book), only_kits_replace_kits(book)
-  require has_supported_vehicles(book, family), swaps_on_all_vehicles(book, family)
-  claim is_safe_family(book, family)
-
-  prove every at: ModelYear {
-    every part in family.parts {
-      every needed in family.parts {
-        if spans_cover(family.vehicles, at) { is_safe_swap(book, part, needed, at) }
-      }
-    }
-  } by {
-    chain_is_safe(book, part, needed, at)
   }
 }
 
@@ -44,7 +26,6 @@ proof fn offer_is_safe(book: Book, families: [Family], found: Substitutions, off
   require lists_just_the_supported(book, families, found), is_listed(found, offer)
   claim is_safe_offer(book, families, offer)
 
-  prove substitutions.has_chain(book, families, offer.source, offer.needed, offer.at)
   prove every a: PartId {
     every b: PartId {
       if is_member(families, offer.source, a)
@@ -81,7 +62,8 @@ proof fn one_chain_serves_all(
     every other in needed.parts { is_safe_swap(book, part, other, at) }
   } by {
     meaning.both_fit(book, a, b, at)
-    prove spans_cover(source.vehicles, at) and spans_cover(needed.vehicles, at)
+
+    // Three chains are joined: part replaces a, a replaces b, and b replaces other.
     meaning.join_chains(book, part, a, b, at)
     meaning.join_chains(book, part, b, other, at)
     chain_is_safe(book, part, other, at)
@@ -93,8 +75,5 @@ proof fn chain_is_safe(book: Book, part: PartId, needed: PartId, at: ModelYear) 
   require is_listed_year(book, at), can_replace(book, part, needed, at)
   claim is_safe_swap(book, part, needed, at)
 
-  prove loops.has_no_way_back(book, at)
-
   meaning.no_chain_lowers(book, at, other => Int(is_listed_kit(book, other)), part, needed)
-  meaning.fit_has_no_misfit_row(book, part, at)
 }

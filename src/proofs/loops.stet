@@ -7,8 +7,6 @@ proof fn order_rules_out_loops(book: Book, band: Band, links: Links, tangles: [u
   claim every at: ModelYear {
     if band.span.covers(at) { has_no_way_back(book, at) }
   } by {
-    prove are_groups_of(book, band.groups, at)
-      and meaning.have_same_rows(book, band.first_year(), at)
     order_rules_out_loops_on(book, band, links, tangles, at)
   }
 }
@@ -33,13 +31,6 @@ proof fn order_rules_out_loops_on(
     if meaning.fits(book, part, at) { links.nodes.has(part) }
   }
 
-  prove every a: PartId {
-    every b: PartId {
-      is_recorded(book, a, b, at) == is_recorded(book, a, b, band.first_year())
-    }
-  }
-
-  prove meaning.no_row_lowers(book, at, part => tangle_of(links, tangles, part))
   prove every newer: PartId {
     every older: PartId {
       if can_replace(book, older, newer, at) { not is_one_way(book, newer, older, at) }

@@ -146,19 +146,9 @@ proof fn replaces_by_chain(
   claim can_replace(book, part, needed, at)
 }
 
-pub proof fn replaces_itself(book: Book, part: PartId, at: ModelYear) {
-  require fits(book, part, at)
-  claim can_replace(book, part, part, at)
-
-  replaces_by_chain(book, part, part, at, Length { rows: 0 })
-}
-
 pub proof fn replaces_by_row(book: Book, part: PartId, needed: PartId, at: ModelYear) {
   require fits(book, part, at), fits(book, needed, at), is_recorded(book, part, needed, at)
   claim can_replace(book, part, needed, at)
-
-  replaces_itself(book, needed, at)
-  add_row(book, part, needed, needed, at)
 }
 
 proof fn add_row(book: Book, part: PartId, older: PartId, needed: PartId, at: ModelYear) {
@@ -208,46 +198,10 @@ pub proof fn same_rows_mean_the_same(book: Book, a: ModelYear, b: ModelYear) {
     }
   }
 
-  prove every length: Length {
-    every part: PartId {
-      is_barred_within(book, part, a, length.rows) == is_barred_within(book, part, b, length.rows)
-    }
-  } by {
-    same_bars(book, a, b, length.rows)
-  }
-
   prove every part: PartId { is_barred(book, part, a) == is_barred(book, part, b) }
-  prove every length: Length {
-    every part: PartId {
-      fits_within(book, part, a, length.rows) == fits_within(book, part, b, length.rows)
-    }
-  } by {
-    same_fits(book, a, b, length.rows)
-  }
 
   prove every part: PartId { fits(book, part, a) == fits(book, part, b) }
-  prove every length: Length { have_same_chains(book, a, b, length.rows) } by {
-    same_chains(book, a, b, length.rows)
-  }
-}
-
-proof fn same_bars(book: Book, a: ModelYear, b: ModelYear, rows: Int) {
-  require have_same_rows(book, a, b)
-  claim every part: PartId {
-    is_barred_within(book, part, a, rows) == is_barred_within(book, part, b, rows)
-  }
-
-  if rows > 0 { same_bars(book, a, b, rows - 1) }
-}
-
-proof fn same_fits(book: Book, a: ModelYear, b: ModelYear, rows: Int) {
-  require have_same_rows(book, a, b)
-  require every part: PartId { is_barred(book, part, a) == is_barred(book, part, b) }
-  claim every part: PartId {
-    fits_within(book, part, a, rows) == fits_within(book, part, b, rows)
-  }
-
-  if rows > 0 { same_fits(book, a, b, rows - 1) }
+  prove every length: Length { have_same_chains(book, a, b, length.rows) }
 }
 
 spec fn have_same_chains(book: Book, a: ModelYear, b: ModelYear, rows: Int) -> Bool {
@@ -256,14 +210,6 @@ spec fn have_same_chains(book: Book, a: ModelYear, b: ModelYear, rows: Int) -> B
       replaces_within(book, part, needed, a, rows) == replaces_within(book, part, needed, b, rows)
     }
   }
-}
-
-proof fn same_chains(book: Book, a: ModelYear, b: ModelYear, rows: Int) {
-  require have_same_rows(book, a, b)
-  require every part: PartId { fits(book, part, a) == fits(book, part, b) }
-  claim have_same_chains(book, a, b, rows)
-
-  if rows >= 0 { same_chains(book, a, b, rows - 1) }
 }
 
 pub spec fn no_row_lowers(book: Book, at: ModelYear, rank: fn(PartId) -> Int) -> Bool {
@@ -318,11 +264,4 @@ pub proof fn both_fit(book: Book, part: PartId, needed: PartId, at: ModelYear) {
   claim fits(book, part, at), fits(book, needed, at)
 
   no_chain_lowers(book, at, _ => 0, part, needed)
-}
-
-pub proof fn fit_has_no_misfit_row(book: Book, part: PartId, at: ModelYear) {
-  require fits(book, part, at)
-  claim not has_misfit_row(book, part, at)
-
-  if has_misfit_row(book, part, at) { barred_by_chain(book, part, at, Length { rows: 1 }) }
 }

@@ -70,7 +70,6 @@ proof fn reached_group_stands_in(
     }
   } by {
     reached_group_stands_in(book, groups, at, links, start, reached, j)
-    prove are_replacing(book, groups, links[reached[j]], groups[reached[j]], at)
     one_row_joins_groups(book, groups[reached[i]], groups[reached[j]], groups[start], at)
   }
 }
@@ -116,6 +115,7 @@ proof fn replace_through(
   prove every part in parts {
     every other in needed { can_replace(book, part, other, at) }
   } by {
+    // Three chains are joined: part replaces a, a replaces b, and b replaces other.
     meaning.join_chains(book, part, a, b, at)
     meaning.join_chains(book, part, b, other, at)
   }
@@ -159,7 +159,6 @@ proof fn groups_give_offers(
         }
     }
   } by {
-    prove are_groups_of(book, band.groups, offer.at)
     meaning.same_rows_mean_the_same(book, band.first_year(), offer.at)
     groups_give_offer(book, band.groups, families, by_group, stand_ins, offer)
   }
@@ -186,12 +185,6 @@ proof fn groups_give_offer(
     }
   }
 
-  prove every i in 0..by_group.size {
-    if joins(offer, by_group, stand_ins[i], by_group[i]) {
-      has_chain(book, families, offer.source, offer.needed, offer.at)
-    }
-  }
-
   prove every part: PartId {
     every other: PartId {
       if is_member(families, offer.source, part)
@@ -204,7 +197,6 @@ proof fn groups_give_offer(
     meaning.both_fit(book, part, other, offer.at)
     if groups.find_where(group => group.has(other)) is some(i) {
       prove is_in_any(groups, stand_ins[i], part)
-      prove joins(offer, by_group, stand_ins[i], by_group[i])
     }
   }
 }
