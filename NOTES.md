@@ -20,8 +20,8 @@ SPEC.md is a brief, so each of these was decided here, on the side of claiming l
 1. Parts share a family only when each can replace every other on all the family's vehicles.
 2. No part gains a vehicle, or a model year, that its records don't support.
 3. Stock counts are preserved exactly: every piece is counted once, under its own number.
-4. A kit's contents are never also counted as loose parts, and a kit is never taken for a loose part
-   or for a kit with other contents.
+4. A kit's contents are never also counted as loose parts, and a kit never shares a family with a
+   loose part or with a kit of other contents. A loose part is never offered for a kit.
 5. The mechanic's list has every substitution between families that the book supports, and never
    turns a one-way replacement around.
 6. A run writes all of its files or none, and never overwrites anything.

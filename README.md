@@ -52,22 +52,39 @@ An entry in the mechanic's list looks like this:
         one way only: Hiace diesel 2008-2018, Hiace petrol 2005-2018
 
 ## What's proved, and what's tested
-These are proved of the separate steps, for the book as it has been read:
-- A part is taken to fit a model year only by its own row, or by a chain of replacements that ends
-  at such a row. It's never taken to fit a year for which it has a `does not fit` row.
-- Years are divided with no gap or overlap, and no range that's given begins or ends inside a piece.
-  Joining pieces up again neither gains a year nor loses one.
-- Within a range of years, parts are grouped only if a chain of two-way rows joins them. Parts share
-  a family only if they're in the same group wherever either is in one.
-- No family has both a kit and a loose part.
-- Each part's count is the sum of its own stock rows, so a kit adds nothing to its contents, and the
-  total doesn't change.
+These are proved of the whole job, from the book as it has been read to the answers that are then
+laid out as files. The claims are on `remodel` in [src/remodel.stet](src/remodel.stet), and
+[src/meaning.stet](src/meaning.stet) defines "fits" and "can replace" from the book's rows.
+- A family has just the model years that the records support for each of its parts. No part gains
+  one or loses one.
+- On each of those years, every part in the family can replace every other.
+- Each part is in exactly one family. Its count is the sum of its own stock rows, so a kit adds
+  nothing to its contents, and the families' stock adds up to the stock sheet's.
+- No family has both a kit and a loose part. Every kit in a family holds just the quantities that
+  the family lists.
+- One family is offered for another on just the years where a chain allows it, and then any part of
+  the one can replace any of the other. It's marked "either way" only if a chain leads back too.
+- No family and no substitution turns a one-way row around, goes against a `does not fit` row, or
+  gives a loose part for a kit.
 
-The rest is only tested: reading the sheets, passing each step's answer to the next, and writing the
-files. So is that no part, fit or possible family is missed, as well as comparing kits' contents,
-refusing loops and the mechanic's list. The CSV files and that list are compared with a slow, plain
-model on thousands of random books. The queries have example tests. Saving is tested under simulated
-crashes, disk failures and two runs at once.
+It's also proved that the command saves at most once, saves only the files of a book that it has
+accepted, and exits with 1 if the book is refused and with 3 if the save fails.
+
+One thing is checked on every run: the order in which a library numbers the loops that it finds. The
+rule about one-way rows rests on it. If it were wrong, the run would panic and write nothing.
+
+The rest is only tested:
+- Reading the sheets' text into a book, and laying the answers out as text.
+- That a good book is accepted, and that a run ends without a panic.
+- That parts which could share a family do, and that "one way only" is never said of a swap that
+  works both ways.
+- The families' numbers, the queries, the summary, and the mechanic's list's order, stock figures
+  and advice on kits.
+- That the folder appears whole or not at all, and overwrites nothing. This is tried under simulated
+  crashes, disk failures and two runs at once.
+
+The whole text of all six files and the summary is compared with a slow, plain model's, on thousands
+of random books. Each has six parts, and two or three vehicles with their own years.
 
 A made-up book of 100,000 parts takes about 2 seconds and 300 MB. The mechanic's list has an entry
 for each pair in a chain, so it grows with the square of a chain's length.

@@ -12,7 +12,7 @@ import ./sheets { Sheet }
 import ./stock
 import ./substitutions { Offer, Substitutions, is_listed, substitutions_in }
 
-// Only `remodel` makes one of these, so its claims cover whatever is written.
+// The answers that `remodel`'s claims are about. Laying them out as text is only tested.
 pub type Remodeled {
   book: Book,
   catalog: Catalog,
@@ -65,7 +65,8 @@ pub fn remodel(texts: Map<Sheet, Text>) -> Remodeled {
   // An offer is only marked "either way" where a chain leads back too.
   claim if succeeds { substitutions.either_way_is_true(given, made, result.offers) }
 
-  // Neither a family nor the mechanic's list ever leads to a harmful swap.
+  // No family or offer turns a one-way row around, goes against a "does not fit" row, or gives a
+  // loose part for a kit.
   claim if succeeds {
     every family in made { harms.is_safe_family(given, family) }
   }
