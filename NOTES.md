@@ -15,13 +15,16 @@ SPEC.md is a brief, so each of these was decided here, on the side of claiming l
   program can't tell.
 - **May a loose part stand in for a kit?** Taken as never, even if a row says so, since such a row
   usually speaks of only the kit's main part. The row is queried.
+- **May a kit stand in for a loose part, or for a kit with other contents?** Never in a family, which
+  is how rule 4 is read. If a row says so, it goes on the mechanic's list, which warns when two
+  kits' contents differ.
 
 ## Rules that must always hold
 1. Parts share a family only when each can replace every other on all the family's vehicles.
 2. No part gains a vehicle, or a model year, that its records don't support.
 3. Stock counts are preserved exactly: every piece is counted once, under its own number.
-4. A kit's contents are never also counted as loose parts, and a kit never shares a family with a
-   loose part or with a kit of other contents. A loose part is never offered for a kit.
+4. A kit's contents are never also counted as loose parts, and a kit is never taken for a loose part
+   or for a kit with other contents.
 5. The mechanic's list has every substitution between families that the book supports, and never
    turns a one-way replacement around.
 6. A run writes all of its files or none, and never overwrites anything.
