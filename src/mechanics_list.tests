@@ -65,3 +65,23 @@ test "a kit can be opened, or fitted for another with a warning" {
     "    the kits' contents differ, so check that it has what the job needs",
   ]
 }
+
+test "a chain that ends in a kit without the needed part keeps its warning" {
+  sample = Sample {
+    parts: ["Pump,", "Belt,", "Full,", "Small,"],
+    fits: ["Pump,fits,Hiace,,", "Belt,fits,Hiace,,"],
+    replacements: ["Full,replaces,Pump,,,", "Small,replaces,Full,,,"],
+    kits: ["Full,Pump,1", "Full,Belt,1", "Small,Belt,1"],
+    stock: ["Small,2"],
+  }
+
+  expect list_for(sample)[..7] == [
+    "Need F0001: Pump, 0 in stock",
+    "  Fit kit F0004: Small, 2 in stock",
+    "    one way only: Hiace 2005-2015",
+    "    the kit doesn't list this part, so check that it has what the job needs",
+    "  Fit kit F0003: Full, 0 in stock",
+    "    one way only: Hiace 2005-2015",
+    "  Open kit F0003: Full, 0 in stock",
+  ]
+}
