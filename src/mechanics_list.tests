@@ -1,3 +1,4 @@
+import ./printed { Printed, cases_in_random_books }
 import ./remodel
 import ./samples { Sample }
 
@@ -84,4 +85,30 @@ test "a chain that ends in a kit without the needed part keeps its warning" {
     "    one way only: Hiace 2005-2015",
     "  Open kit F0003: Full, 0 in stock",
   ]
+}
+
+// The code of the family that a part of the list begins with.
+fn family_in(text: Str) -> Text { text.trim_prefix("kit ").cut(':').0 }
+
+// Returns how many of the kits that are offered lack something.
+fn expect_warnings(results: Printed) -> Int {
+  var lacking = 0
+  for entry in results.text("mechanics_list.txt").split_text("\nNeed ").list()[1..] {
+    var needs = results.contents_of(family_in(entry))
+    if needs.is_empty() { needs[family_in(entry)] = 1 }
+    for advice in entry.split_text("\n  Fit kit ").list()[1..] {
+      held = results.contents_of(family_in(advice))
+      if needs.all((family, quantity) => (held.get(family) else 0) >= quantity) { continue }
+      notes = advice.cut_text("\n  Fit ").0.cut_text("\n  Open ").0
+      expect notes.contains("check that it has what the job needs")
+      lacking += 1
+    }
+  }
+
+  lacking
+}
+
+test "a kit that's offered holds all that's needed, or comes with a warning" {
+  set_time_limit(120s)
+  expect cases_in_random_books((_, results) => expect_warnings(results)) >= 100
 }
