@@ -59,12 +59,21 @@ fn Shelves.advice_to_fit(
   var text = "  Fit {@describe(source)}\n"
   text.add(@vehicle_line("one way only", substitution.one_way))
   text.add(@vehicle_line("either way", substitution.either_way))
-  wanted = @catalog.families[needed].contents
-  if not wanted.is_empty() and wanted != @catalog.families[source].contents {
-    text.add("    the kits' contents differ, so check that it has what the job needs\n")
+  if @doubt_about(source, needed) is some(doubt) {
+    text.add("    {doubt}, so check that it has what the job needs\n")
   }
 
   text
+}
+
+// A row can give a kit for anything, so its contents are compared with what's needed.
+fn Shelves.doubt_about(self, source: FamilyId, needed: FamilyId) -> Text? {
+  held = @catalog.families[source].contents
+  wanted = @catalog.families[needed].contents
+  if held == wanted { return none }
+  if not wanted.is_empty() { return "the kits' contents differ" }
+  if held.any(content => content.family == needed) { return none }
+  "the kit doesn't list this part"
 }
 
 fn Shelves.advice_to_open(self, kit: FamilyId, quantity: i128) -> Text {

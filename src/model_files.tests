@@ -126,6 +126,10 @@ fn Expected.advice_to_fit(self, source: Int, needed: Int) -> Text {
     advice.add("    the kits' contents differ, so check that it has what the job needs\n")
   }
 
+  if @book.is_kit(a) and not @book.is_kit(b) and @quantities_in(source)[needed] == 0 {
+    advice.add("    the kit doesn't list this part, so check that it has what the job needs\n")
+  }
+
   advice
 }
 

@@ -9,6 +9,7 @@ const telltales: List<Text> = [
   "either way",
   "Open kit",
   "contents differ",
+  "doesn't list this part",
   "in a family alone",
   "is a loose part",
   "isn't offered for P",
