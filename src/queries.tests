@@ -45,3 +45,29 @@ test "a kit that fits more than its contents is queried" {
   expect queries_on(sample)
     == ["kits.csv:2: A would be fitted with the kit K on Hiace 2015, which its fits leave out"]
 }
+
+test "a kit that fits more than the copy in it is queried, like a kit of the original" {
+  sample = Sample {
+    parts: ["A,", "Copy,", "K,"],
+    fits: ["K,fits,Hiace,,", "A,fits,Hiace,,", "A,does not fit,Hiace,2011,"],
+    replacements: ["Copy,same as,A,,,"],
+    kits: ["K,Copy,1"],
+  }
+
+  expect queries_on(sample) == [
+    "kits.csv:2: Copy would be fitted with the kit K on Hiace 2011-2015, which its fits leave out",
+  ]
+}
+
+test "a part is queried inside a bag that has no vehicles but its kit's" {
+  sample = Sample {
+    parts: ["A,", "Bag,", "K,"],
+    fits: ["K,fits,Hiace,,", "A,fits,Hiace,,2010"],
+    kits: ["Bag,A,1", "K,Bag,1"],
+  }
+
+  expect queries_on(sample) == [
+    "Bag isn't known to fit any vehicle, so it's in a family alone",
+    "kits.csv:2: A would be fitted with the kit Bag on Hiace 2011-2015, which its fits leave out",
+  ]
+}
