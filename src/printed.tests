@@ -1,6 +1,6 @@
 // Reads the results back as the yard would, for tests of what they must never leave unsaid.
 import csv
-import ./model { Model, random_model }
+import ./model { Model, Slot, random_model }
 import ./remodel
 
 pub type Printed { files: Map<Text, Text> }
@@ -19,7 +19,10 @@ pub fn cases_in_random_books(check: fn(Model, Printed) -> Int) -> Int {
 
 pub fn Printed.text(self, file: Str) -> Str { @files[file] }
 
-fn Printed.rows(self, file: Str) -> List<List<Text>> { copy csv.rows(@files[file], ',')[1..] }
+fn Printed.rows(self, file: Str) -> List<List<Text>> {
+  rows = csv.rows(@files[file], ',') catch _ { panic("the file should be CSV") }
+  copy rows[1..]
+}
 
 fn number_in(cell: Str) -> Int { cell.to_int() else panic("the cell should be a number") }
 
@@ -27,4 +30,28 @@ fn number_in(cell: Str) -> Int { cell.to_int() else panic("the cell should be a 
 pub fn Printed.contents_of(self, family: Str) -> Map<Text, Int> {
   rows = @rows("kit_contents.csv").filter(row => row[0] == family)
   Map.of(rows, row => (row[1], number_in(row[2])))
+}
+
+// The model years that are listed for the part's family.
+pub fn Printed.slots_of(self, part: Int) -> List<Slot> {
+  members = @rows("families.csv")
+  member = members.first_where(row => row[2] == "P{part}") else panic("every part is listed")
+  @rows("family_vehicles.csv")
+    .filter(row => row[0] == member[0])
+    .flat_map(row => slots_in(row[1], row[2], row[3]))
+}
+
+fn slots_in(vehicle: Str, from: Str, to: Str) -> List<Slot> {
+  List.filled_by(number_in(to) - number_in(from) + 1, later => {
+    Slot { vehicle: number_in(vehicle.trim_prefix("V")), year: number_in(from) + later }
+  })
+}
+
+// The model years in a label such as "V0 2001-2003, V1 2004".
+pub fn labeled_slots(label: Str) -> List<Slot> {
+  label.split_text(", ").list().flat_map(span => {
+    (vehicle, some(years)) = span.cut(' ') else panic("a span has years")
+    (from, to) = years.cut('-')
+    slots_in(vehicle, from, to else from)
+  })
 }

@@ -1,3 +1,5 @@
+import ./model { Model, Slot }
+import ./printed { Printed, cases_in_random_books }
 import ./remodel
 import ./samples { Sample }
 
@@ -70,4 +72,41 @@ test "a part is queried inside a bag that has no vehicles but its kit's" {
     "Bag isn't known to fit any vehicle, so it's in a family alone",
     "kits.csv:2: A would be fitted with the kit Bag on Hiace 2011-2015, which its fits leave out",
   ]
+}
+
+fn parts_inside(given: Model, kit: Int) -> List<Int> {
+  given.holdings
+    .filter(holding => holding.kit == kit)
+    .flat_map(holding => parts_inside(given, holding.part) + [holding.part])
+}
+
+// The model years on which a query says that a kit would fit this part.
+fn queried_slots(results: Printed, part: Int) -> List<Slot> {
+  results.text("queries.txt")
+    .lines()
+    .filter_map(query => query.cut_text(": P{part} would be fitted with the kit ").1)
+    .filter_map(rest => rest.cut_text(" on ").1)
+    .flat_map(rest => printed.labeled_slots(rest.cut_text(", which").0))
+}
+
+// Returns how many times a kit is listed for a year that a part in it isn't.
+fn expect_kit_queries(given: Model, results: Printed) -> Int {
+  var gaps = 0
+  for kit in model.all_parts() {
+    for part in parts_inside(given, kit) {
+      known = results.slots_of(part)
+      if known.is_empty() { continue }
+      for slot in results.slots_of(kit).filter(slot => not known.has(slot)) {
+        expect queried_slots(results, part).has(slot)
+        gaps += 1
+      }
+    }
+  }
+
+  gaps
+}
+
+test "no kit takes a part beyond the vehicles that it's known to fit, without a query" {
+  set_time_limit(120s)
+  expect cases_in_random_books(expect_kit_queries) >= 100
 }
