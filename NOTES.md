@@ -42,6 +42,8 @@ SPEC.md is a brief, so each of these was decided here, on the side of claiming l
 - Opposite `replaces` rows mean the same as one `same as` row, on the years that both cover.
 - A kit doesn't fit where anything inside it has a `does not fit` row. Otherwise, being packed
   together passes no vehicles between a kit and its contents.
+- A kit that fits more than a part inside it, at any depth, is queried at the row that packs the
+  part. It makes no difference whether the part has its own `fits` rows or takes another's.
 - A part that fits no vehicle keeps its stock, in a family of its own.
 - Families are numbered in the order of parts.csv, with each kit after all the loose parts and its
   own contents. So the codes can change when the book does, and a run's files belong together.

@@ -161,6 +161,11 @@ pub fn Model.answers(self, slot: Slot) -> Answers {
   can
 }
 
+// The part fits, or is somewhere inside a kit that does.
+pub fn Model.is_fitted(self, part: Int, can: Answers) -> Bool {
+  can[part][part] or @holdings.any(holding => holding.part == part and @is_fitted(holding.kit, can))
+}
+
 // The lines of the one-way rows that a chain leads back against.
 pub fn Model.contradicted_lines(self) -> Set<Int> {
   var lines = Set<Int>()

@@ -1,4 +1,5 @@
 // Lists the places where the book was read cautiously, so that the yard can fill in what it knows.
+import graph
 import ./bands { Band }
 import ./book { Book, PartId, Span }
 import ./families { Catalog }
@@ -12,12 +13,12 @@ pub fn queries(book: Book, bands: [Band], catalog: Catalog) -> List<Text> {
   unfitted_parts(book, catalog)
     + rows_set_aside(book)
     + replacement_gaps(book, bands)
-    + kit_gaps(book, bands)
+    + kit_gaps(book, bands, catalog)
 }
 
 fn unfitted_parts(book: Book, catalog: Catalog) -> List<Text> {
   book.part_ids()
-    .filter(part => catalog.families[catalog.family_of(part)].vehicles.is_empty())
+    .filter(part => catalog.vehicles_for(part).is_empty())
     .map(
       part => "{book.parts[part].number} isn't known to fit any vehicle, so it's in a family alone"
     )
@@ -51,13 +52,18 @@ fn replacement_gaps(book: Book, bands: [Band]) -> List<Text> {
   describe_gaps(book, :replacements, gaps, (part, other) => "{part} isn't offered for {other}")
 }
 
-fn kit_gaps(book: Book, bands: [Band]) -> List<Text> {
+fn kit_gaps(book: Book, bands: [Band], catalog: Catalog) -> List<Text> {
   var gaps = Map<Gap, List<Span>>()
   for band in bands {
     fits = Set.of(band.parts())
-    for kit in fits {
+
+    // An inner kit is fitted wherever the outer one is, whatever its own vehicles are.
+    for kit in graph.reachable(band.parts(), part => book.parts[part].contents.keys()) {
       for part, packed in book.parts[kit].contents {
-        if book.parts[part].has_own_fits and not fits.has(part) {
+        if fits.has(part) { continue }
+
+        // A part with no fits at all has its own query.
+        if book.parts[part].has_own_fits or not catalog.vehicles_for(part).is_empty() {
           add_gap(edit gaps, Gap { line: packed.line, part, other: kit }, band.span)
         }
       }
