@@ -110,3 +110,16 @@ test "no kit takes a part beyond the vehicles that it's known to fit, without a 
   set_time_limit(120s)
   expect cases_in_random_books(expect_kit_queries) >= 100
 }
+
+test "a row for a vehicle that the replaced part isn't known to fit is queried, once" {
+  var sample = Sample {
+    parts: ["A,", "B,"],
+    fits: ["A,fits,Hiace,,"],
+    replacements: ["B,replaces,A,,,", "B,{each("replaces", "same as")},A,Caravan,2010,"],
+  }
+
+  expect queries_on(sample)
+    == ["replacements.csv:3: this row isn't used, since A isn't known to fit Caravan 2010-2012"]
+  sample.fits.push("A,fits,Caravan,,2010")
+  expect queries_on(sample) == []
+}
