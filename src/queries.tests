@@ -123,3 +123,32 @@ test "a row for a vehicle that the replaced part isn't known to fit is queried, 
   sample.fits.push("A,fits,Caravan,,2010")
   expect queries_on(sample) == []
 }
+
+// Returns how many rows of replacements.csv join their two parts on no model year.
+fn expect_row_queries(given: Model, results: Printed) -> Int {
+  var unused = 0
+  for at, link in given.links {
+    others = results.slots_of(link.other)
+    if results.slots_of(link.part).any(slot => link.holds_on(slot) and others.has(slot)) {
+      continue
+    }
+
+    // The yard has said why, with a "does not fit" row.
+    is_settled = link.directions().any(((part, needed)) => {
+      results.slots_of(needed).any(slot => link.holds_on(slot) and given.is_barred(part, slot))
+    })
+
+    text = results.text("queries.txt")
+    expect is_settled
+      or text.contains("replacements.csv:{at + 2}: ")
+      or text.contains("P{link.other} isn't known to fit any vehicle")
+    unused += 1
+  }
+
+  unused
+}
+
+test "no replacement row is dropped without a word" {
+  set_time_limit(120s)
+  expect cases_in_random_books(expect_row_queries) >= 100
+}
