@@ -49,8 +49,8 @@ SPEC.md is a brief, so each of these was decided here, on the side of claiming l
   own contents. So the codes can change when the book does, and a run's files belong together.
 - The mechanic's list includes substitutes that are out of stock, after those that are in stock. For
   kits inside kits, it shows one level at a time.
-- Queries come in four runs: parts with no vehicle, loose parts given for kits, replacements that
-  the fits leave out, and kits that fit more than their contents. Each run is in order of line, and
-  then of vehicle and year.
+- Queries come in five runs: parts with no vehicle, loose parts given for kits, rows whose years the
+  replaced part fits none of, replacements that the fits leave out, and kits that fit more than
+  their contents. Each run is in order of line, and then of vehicle and year.
 - The CSV files are for a program to import, so cells aren't escaped against a spreadsheet's
   formulas.

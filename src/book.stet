@@ -91,6 +91,12 @@ pub spec fn only_kits_replace_kits(book: Book) -> Bool {
 // Some model years of one vehicle.
 pub data Span { vehicle: VehicleId, years: Years }
 
+pub fn Span.overlaps(self, other: Span) -> Bool {
+  @vehicle == other.vehicle
+    and @years.first <= other.years.last
+    and other.years.first <= @years.last
+}
+
 // One model year of one vehicle.
 pub data ModelYear { vehicle: VehicleId, year: Year }
 

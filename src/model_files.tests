@@ -182,7 +182,27 @@ fn Expected.queries(self) -> List<Text> {
     kit_gaps.push(Gap { line: at + 2, effect: "P{part} would be fitted with the kit P{kit}", runs })
   }
 
-  queries + worded("replacements.csv", replacement_gaps) + worded("kits.csv", kit_gaps)
+  queries
+    + @unused_rows()
+    + worded("replacements.csv", replacement_gaps)
+    + worded("kits.csv", kit_gaps)
+}
+
+fn Expected.unused_rows(self) -> List<Text> {
+  var queries = List<Text>()
+  for at, link in @book.links {
+    scope = link.scope else continue
+    replaced = link.directions()
+      .filter(((a, b)) => @book.is_kit(a) or not @book.is_kit(b))
+      .map(((_, b)) => b)
+    first = replaced.min() else continue
+    if @runs_where((can, slot) => scope.has(slot) and replaced.any(b => can[b][b])).is_empty() {
+      remark = "this row isn't used, since P{first} isn't known to fit {label([scope])}"
+      queries.push("replacements.csv:{at + 2}: {remark}\n")
+    }
+  }
+
+  queries
 }
 
 fn worded(file: Str, gaps: [Gap]) -> List<Text> {

@@ -12,6 +12,7 @@ data Gap { line: Int, part: PartId, other: PartId }
 pub fn queries(book: Book, bands: [Band], catalog: Catalog) -> List<Text> {
   unfitted_parts(book, catalog)
     + rows_set_aside(book)
+    + unused_rows(book, catalog)
     + replacement_gaps(book, bands)
     + kit_gaps(book, bands, catalog)
 }
@@ -32,6 +33,26 @@ fn rows_set_aside(book: Book) -> List<Text> {
       "{loose} is a loose part, so it isn't offered for the kit {kit}",
     )
   })
+}
+
+// A row for years that the replaced part doesn't fit leaves no gap to find. One with no vehicle is
+// only unused if that part fits nothing, which has its own query.
+fn unused_rows(book: Book, catalog: Catalog) -> List<Text> {
+  var used = Set<Int>(), reasons = Map<Int, Text>()
+  for needed: PartId, listed in book.parts {
+    for row in listed.substitutes {
+      span = row.only_on else continue
+      if catalog.vehicles_for(needed).any(known => known.overlaps(span)) {
+        used.add(row.line)
+      } else if not reasons.has(row.line) {
+        reasons[row.line] = "{listed.number} isn't known to fit {book.span_label(span)}"
+      }
+    }
+  }
+
+  // A "same as" row is used if either of its directions is.
+  lines = reasons.keys().filter(line => not used.has(line)).sorted()
+  lines.map(line => Sheet.replacements.remark(line, "this row isn't used, since {reasons[line]}"))
 }
 
 fn replacement_gaps(book: Book, bands: [Band]) -> List<Text> {

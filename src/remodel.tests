@@ -12,6 +12,7 @@ const telltales: List<Text> = [
   "doesn't list this part",
   "in a family alone",
   "is a loose part",
+  "row isn't used",
   "isn't offered for P",
   "would be fitted",
 ]
