@@ -18,6 +18,11 @@ test "a missing or unknown column is refused" {
     == ["stock.csv:1: the columns must be part,count, and may include comment"]
 }
 
+test "a wrong header below blank lines is reported at its own line" {
+  expect outcome("\n\r\npart,amount\n")
+    == ["stock.csv:3: the columns must be part,count, and may include comment"]
+}
+
 test "every row's mistake is reported" {
   expect outcome("part,count\n,1\nA,2\nB\u{1b},3\n") == [
     "3 A=2",
