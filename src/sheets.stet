@@ -42,7 +42,7 @@ pub fn each_row(sheet: Sheet, text: Str, accept: fn(Row) fails Mistake) -> List<
   {
     var reader = csv.named_reader(text, ',')
     reader.rename_columns(name => unicode.name_key(name))
-    check_header(sheet, reader.names) catch e { return [sheet.remark(1, e.message)] }
+    check_header(sheet, reader.names) catch e { return [sheet.remark(reader.line, e.message)] }
     while reader.next() {
       {
         row = tidy_row(reader.line, reader.names, reader.row)
