@@ -1,8 +1,19 @@
 # Notes
 
 ## Open questions
-SPEC.md is a brief, so each of these was decided here, on the side of claiming less for a part.
+SPEC.md is a brief, so each of these was decided here, mostly on the side of claiming less for a
+part. The first three are where a slip in the book can still do harm.
 
+- **Should `NEW replaces OLD` with `NEW same as OLD` be a mistake?** Today `same as` wins, even over
+  a `replaces` row for particular years, and the two can share a family with no query. That's also
+  how the yard says that a loop is meant. The alternative is to refuse or query the pair.
+- **May a comment run over several lines?** Today it may, as CSV allows. So in a sheet that's typed
+  by hand, two ditto marks (`"`) in the comments make one comment of all that's between them, and
+  the counts or `does not fit` rows there are lost with no warning. A spreadsheet's export is safe.
+  The alternative is to refuse a line break in a comment.
+- **Should a kit be held to the vehicles that its contents fit?** Today only a `does not fit` row on
+  something inside it narrows it. Otherwise it keeps its own vehicles, or those of a part that it
+  replaces, and the difference shows only in the queries. The alternative is to drop those years.
 - **What do the yard's book and the new system's files look like?** Neither is given. Both are
   folders of CSV files, which README.md lays out.
 - **May a part be in several families, one for each range of years?** Taken as no, since its stock
@@ -36,7 +47,8 @@ SPEC.md is a brief, so each of these was decided here, on the side of claiming l
 - A part or a vehicle that isn't listed, or is listed twice, is a mistake. So are an unknown column,
   a control character, a year outside its vehicle's, and a kit that's inside itself.
 - Mistakes are reported in rounds: vehicles and parts, the other sheets, kits inside themselves, and
-  then loops. Mending one round may uncover the next.
+  then loops. Mending one round may uncover the next. A row that isn't valid CSV, or has the wrong
+  number of cells, ends its sheet's list.
 - Several stock rows for one part are added up. A part with none opens at 0. Counts are whole and
   not negative.
 - Opposite `replaces` rows mean the same as one `same as` row, on the years that both cover.
@@ -54,3 +66,6 @@ SPEC.md is a brief, so each of these was decided here, on the side of claiming l
   their contents. Each run is in order of line, and then of vehicle and year.
 - The CSV files are for a program to import, so cells aren't escaped against a spreadsheet's
   formulas.
+- An empty results folder is replaced by a new one of the same name, so it can't be given as `.` or
+  by a link. A sheet can't be a link that leads out of the book's folder.
+- If the summary can't be printed, as on a full disk, the run exits with 101, with its files saved.

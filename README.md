@@ -34,6 +34,8 @@ even if some have only a header. Any of them may have a `comment` column too, wh
   them. Kits also have to hold the same quantities of the same families.
 - A chain that leads back against a one-way row is a mistake, as when a copy is the `same as` both
   an old part and its replacement. Correct a row, or add one that says the swap does go both ways.
+- A row isn't one way on the years where another row says the reverse of the same two parts. So
+  `same as` overrides `replaces`, with no query.
 
 ## The results
 | File | Has |
@@ -43,7 +45,7 @@ even if some have only a header. Any of them may have a `comment` column too, wh
 | kit_contents.csv | How many of each family a kit holds |
 | opening_stock.csv | Each part's count, with its family |
 | mechanics_list.txt | The substitutions between families, and the kits that can be opened for a part |
-| queries.txt | Parts with no vehicle, and rows that couldn't be followed in full |
+| queries.txt | Parts with no vehicle, replacements that weren't followed, and kits that fit more than their contents |
 
 An entry in the mechanic's list looks like this:
 
@@ -65,9 +67,10 @@ laid out as files. The claims are on `remodel` in [src/remodel.stet](src/remodel
 - One family is offered for another on just the years where a chain allows it, and then any part of
   the one can replace any of the other. It's marked "either way" only if a chain leads back too.
 - No family and no substitution turns a one-way row around, goes against a `does not fit` row, or
-  gives a loose part for a kit.
+  gives a loose part for a kit. A `replaces` row only counts as one way where no row says the
+  reverse.
 
-It's also proved that the command saves at most once, saves only the files of a book that it has
+It's also proved that the command starts at most one save, of just the files of a book that it has
 accepted, and exits with 1 if the book is refused and with 3 if the save fails.
 
 One thing is checked on every run: the order in which a library numbers the loops that it finds. The
@@ -79,9 +82,10 @@ The rest is only tested:
 - That parts which could share a family do, and that "one way only" is never said of a swap that
   works both ways.
 - The families' numbers, the queries, the summary, and the mechanic's list's order, stock figures
-  and advice on kits.
-- That the folder appears whole or not at all, and overwrites nothing. This is tried under simulated
-  crashes, disk failures and two runs at once.
+  and advice on kits. A kit may be offered for a part that it doesn't hold, or fit a year that a
+  part in it doesn't. The proofs allow both, and the warning and the query are only tested.
+- That the files are saved, that the folder appears whole or not at all, and that it overwrites
+  nothing. This is tried under simulated crashes, disk failures and two runs at once.
 
 The whole text of all six files and the summary is compared with a slow, plain model's, on thousands
 of random books. Each has six parts, and two or three vehicles with their own years.
