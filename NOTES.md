@@ -26,10 +26,10 @@ part. The first three are where a slip in the book can still do harm.
   program can't tell.
 - **May a loose part stand in for a kit?** Taken as never, even if a row says so, since such a row
   usually speaks of only the kit's main part. The row is queried.
-- **May a kit stand in for a loose part, or for a kit with other contents?** Never in a family, which
-  is how rule 4 is read. If a row or a chain says so, it goes on the mechanic's list, with a warning
-  when two kits' contents differ, or when the kit's own rows have nothing from the loose part's
-  family. The alternative is to leave such kits off the list.
+- **May a kit stand in for a loose part, or for a kit with other contents?** Never in a family,
+  which is how rule 4 is read. If a row or a chain says so, it goes on the mechanic's list, with a
+  warning when two kits' contents differ, or when the kit's own rows have nothing from the loose
+  part's family. The alternative is to leave such kits off the list.
 
 ## Rules that must always hold
 1. Parts share a family only when each can replace every other on all the family's vehicles.
