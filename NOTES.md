@@ -1,8 +1,7 @@
 # Notes
 
 ## Open questions
-SPEC.md is a brief, so each of these was decided here, mostly on the side of claiming less for a
-part. The first three are where a slip in the book can still do harm.
+These are where a slip in the book can still do harm.
 
 - **Should `NEW replaces OLD` with `NEW same as OLD` be a mistake?** Today `same as` wins, even over
   a `replaces` row for particular years, and the two can share a family with no query. That's also
@@ -14,34 +13,29 @@ part. The first three are where a slip in the book can still do harm.
 - **Should a kit be held to the vehicles that its contents fit?** Today only a `does not fit` row on
   something inside it narrows it. Otherwise it keeps its own vehicles, or those of a part that it
   replaces, and the difference shows only in the queries. The alternative is to drop those years.
-- **What do the yard's book and the new system's files look like?** Neither is given. Both are
-  folders of CSV files, which README.md lays out.
-- **May a part be in several families, one for each range of years?** Taken as no, since its stock
-  would have to be split by a guess or counted twice. Parts that swap on only some years stay in
-  separate families, and those years go on the mechanic's list.
-- **Does a replacement fit all that the old part fitted?** Only if it has no `fits` row of its own.
-  Otherwise its own rows are taken as complete, and the difference is queried.
-- **Has the stock sheet already counted what's inside the kits?** Taken as no: a kit's count is of
-  whole boxes, and a part's count is of loose pieces. If the yard counted inside the boxes too, the
-  program can't tell.
-- **May a loose part stand in for a kit?** Taken as never, even if a row says so, since such a row
-  usually speaks of only the kit's main part. The row is queried.
-- **May a kit stand in for a loose part, or for a kit with other contents?** Never in a family,
-  which is how rule 4 is read. If a row or a chain says so, it goes on the mechanic's list, with a
-  warning when two kits' contents differ, or when the kit's own rows have nothing from the loose
-  part's family. The alternative is to leave such kits off the list.
 
 ## Rules that must always hold
 1. Parts share a family only when each can replace every other on all the family's vehicles.
 2. No part gains a vehicle, or a model year, that its records don't support.
 3. Stock counts are preserved exactly: every piece is counted once, under its own number.
-4. A kit's contents are never also counted as loose parts, and a kit is never taken for a loose part
-   or for a kit with other contents.
+4. A kit's contents are never also counted as loose parts, and in the families a kit is never taken
+   for a loose part or for a kit with other contents: it never shares a family with one.
 5. The mechanic's list has every substitution between families that the book supports, and never
    turns a one-way replacement around.
 6. A run writes all of its files or none, and never overwrites anything.
 
 ## Other rules
+- The book and the new system's files are both folders of CSV files, which README.md lays out.
+- A part is in one family, and never in one for each range of years. Parts that swap on only some
+  years stay in separate families, and those years go on the mechanic's list.
+- A replacement takes the old part's vehicles only if it has no `fits` row of its own. Otherwise its
+  own rows are taken as complete, and the difference is queried.
+- A kit's count is of whole boxes, and a part's count is of loose pieces. If the yard counted inside
+  the boxes too, the program can't tell.
+- A loose part never stands in for a kit, even if a row says so. The row is queried.
+- A kit that a row or a chain gives for a loose part, or for a kit with other contents, stays on the
+  mechanic's list. It has a warning when two kits' contents differ, or when the kit's own rows have
+  nothing from the loose part's family.
 - Part numbers and vehicle names match whatever their case, and runs of spaces count as one.
   Punctuation counts, so 04465-26420 and 0446526420 are different parts.
 - A part or a vehicle that isn't listed, or is listed twice, is a mistake. So are an unknown column,
