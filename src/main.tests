@@ -60,6 +60,35 @@ test "a book with mistakes exits with 1, and writes nothing" with scenarios {
   })
 }
 
+test "ditto marks in a comment or a description exit with 1, and write nothing" with scenarios {
+  (file, text, line) = each(
+    ("stock.csv", "part,count,comment\nA,3,\"\nB,4,\"\n", 2),
+    ("parts.csv", "part,description\nA,Front pads\nB,\"\nC,\"\nK,\n", 3),
+    (
+      "fits.csv",
+      "part,fit,vehicle,from,to,comment\nA,fits,Hiace,,,\"\nC,does not fit,Hiace,,,\"",
+      2,
+    ),
+  )
+
+  with_book(() => {
+    write_file("book/{file}", text)
+    stderr = "{file}:{line}: a cell runs over more than one line, and a stray \" may be the cause\n"
+      + "partsbook: the book has mistakes, so nothing was written\n"
+    expect run_command("book out") == CommandResult { exit_code: 1, stderr }
+    expect read_file("out/families.csv") is none
+  })
+}
+
+test "quoted commas, doubled quotes and Windows line ends are read" with scenarios {
+  with_book(() => {
+    rows: List<Text> = ["part,count,comment", `A,3,"top shelf, left"`, `B,4,"in the 12"" bin"`, ""]
+    write_file("book/stock.csv", rows.join("\r\n"))
+    stdout = "Parts:          4\nFamilies:       3\nOpening stock:  7\nQueries:        0\n"
+    expect run_command("book out") == CommandResult { stdout }
+  })
+}
+
 test "a missing sheet or operand exits with 2" with scenarios {
   with_book(() => {
     remove_file("book/kits.csv")

@@ -34,3 +34,11 @@ test "every row's mistake is reported" {
 test "broken CSV is reported with its line" {
   expect outcome("part,count\nA,1\n\"B,2\n") == ["2 A=1", "stock.csv:3: a quote isn't closed"]
 }
+
+const line_break = "a cell runs over more than one line, and a stray \" may be the cause"
+
+test "ditto marks don't hide the rows between them" {
+  ending = each("\n", "\r\n")
+  rows: List<Text> = ["part,count,comment", `OLD,3,"`, `NEW,4,"`, "COPY,5,"]
+  expect outcome(rows.join(ending)) == ["4 COPY=5", "stock.csv:2: {line_break}"]
+}
