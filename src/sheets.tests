@@ -42,3 +42,37 @@ test "ditto marks don't hide the rows between them" {
   rows: List<Text> = ["part,count,comment", `OLD,3,"`, `NEW,4,"`, "COPY,5,"]
   expect outcome(rows.join(ending)) == ["4 COPY=5", "stock.csv:2: {line_break}"]
 }
+
+// What someone might type in a comment, and whether it's a whole cell on one line.
+table Comment    | typed: Str    | is_whole: Bool {
+  empty          | ""            | true
+  plain          | "top shelf"   | true
+  with_comma     | `"top, left"` | true
+  with_quote     | `"12"" bin"`  | true
+  ditto          | `"`           | false
+  opened         | `"top`        | false
+  closed         | `shelf"`      | false
+  ditto_and_more | `",left`      | false
+  broken_by_lf   | "\"a\nb\""    | false
+  broken_by_cr   | "\"a\rb\""    | false
+}
+
+test "each line is read as a row of its own, or the first that isn't one is reported" (
+  sheet: Sheet,
+  comments: List<Comment>,
+  is_windows: Bool,
+) {
+  ending = if is_windows { "\r\n" } else { "\n" }
+  cells = "x,".repeat(sheet.header.split(',').count())
+  var text = "{sheet.header},comment{ending}"
+  for comment in comments { text.add("{cells}{comment.typed}{ending}") }
+
+  var lines_read = List<Int>()
+  mistakes = each_row(sheet, text, row => lines_read.push(row.line))
+  if comments.find_where(comment => not comment.is_whole) is some(at) {
+    expect mistakes.first() is some(first) and first.starts_with("{sheet.file_name()}:{at + 2}: ")
+  } else {
+    expect mistakes.is_empty()
+    expect lines_read == List.filled_by(comments.size, at => at + 2)
+  }
+}
