@@ -6,10 +6,6 @@ These are where a slip in the book can still do harm.
 - **Should `NEW replaces OLD` with `NEW same as OLD` be a mistake?** Today `same as` wins, even over
   a `replaces` row for particular years, and the two can share a family with no query. That's also
   how the yard says that a loop is meant. The alternative is to refuse or query the pair.
-- **May a comment run over several lines?** Today it may, as CSV allows. So in a sheet that's typed
-  by hand, two ditto marks (`"`) in the comments make one comment of all that's between them, and
-  the counts or `does not fit` rows there are lost with no warning. A spreadsheet's export is safe.
-  The alternative is to refuse a line break in a comment.
 - **Should a kit be held to the vehicles that its contents fit?** Today only a `does not fit` row on
   something inside it narrows it. Otherwise it keeps its own vehicles, or those of a part that it
   replaces, and the difference shows only in the queries. The alternative is to drop those years.
@@ -23,6 +19,7 @@ These are where a slip in the book can still do harm.
 5. The mechanic's list has every substitution between families that the book supports, and never
    turns a one-way replacement around.
 6. A run writes all of its files or none, and never overwrites anything.
+7. No line of a sheet is silently read as part of another row.
 
 ## Other rules
 - The book and the new system's files are both folders of CSV files, which README.md lays out.
@@ -43,6 +40,7 @@ These are where a slip in the book can still do harm.
 - Mistakes are reported in rounds: vehicles and parts, the other sheets, kits inside themselves, and
   then loops. Mending one round may uncover the next. A row that isn't valid CSV, or has the wrong
   number of cells, ends its sheet's list.
+- A line break in a cell is an LF or a CR. A quote that's never closed is reported as just that.
 - Several stock rows for one part are added up. A part with none opens at 0. Counts are whole and
   not negative.
 - Opposite `replaces` rows mean the same as one `same as` row, on the years that both cover.

@@ -17,6 +17,8 @@ command or a sheet that can't be read, and with 3 if the results can't be saved.
 ## The book
 A book is a folder of six CSV files in UTF-8, as in [example/](example). All six have to be there,
 even if some have only a header. Any of them may have a `comment` column too, which isn't read.
+A line break inside any cell is a mistake, even in a comment, since two ditto marks (`"`) would
+otherwise hide the rows between them.
 
 | File | Columns | A row says |
 |-|-|-|

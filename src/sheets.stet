@@ -14,6 +14,9 @@ pub table Sheet | header: Str {
 // Any other column is refused, since it might hold a restriction that would go unread.
 const ignored_column = "comment"
 
+// CSV allows this, but then two ditto marks make one cell of all the rows between them.
+const line_break_message = `a cell runs over more than one line, and a stray " may be the cause`
+
 pub fn Sheet.file_name(self) -> Text { "{@name}.csv" }
 
 pub fn Sheet.remark(self, line: Int, message: Str) -> Text { "{@file_name()}:{line}: {message}" }
@@ -41,10 +44,12 @@ pub fn each_row(sheet: Sheet, text: Str, accept: fn(Row) fails Mistake) -> List<
   var mistakes = List<Text>()
   {
     var reader = csv.named_reader(text, ',')
+    if has_line_break(reader.names) { return [sheet.remark(reader.line, line_break_message)] }
     reader.rename_columns(name => unicode.name_key(name))
     check_header(sheet, reader.names) catch e { return [sheet.remark(reader.line, e.message)] }
     while reader.next() {
       {
+        if has_line_break(reader.row) { fail Mistake { message: line_break_message } }
         row = tidy_row(reader.line, reader.names, reader.row)
         if row.cells.any((_, cell) => not cell.is_empty()) { accept(row) }
       } catch e {
@@ -52,10 +57,24 @@ pub fn each_row(sheet: Sheet, text: Str, accept: fn(Row) fails Mistake) -> List<
       }
     }
   } catch e {
-    mistakes.push(sheet.remark(e.line, "{e.kind.message()}"))
+    mistakes.push(sheet.invalid_row(text, e))
   }
 
   mistakes
+}
+
+fn has_line_break(cells: [Text]) -> Bool { cells.any(cell => cell.has('\n') or cell.has('\r')) }
+
+// A stray quote may only make its row invalid some lines further down, so this goes back to find
+// where the row starts, and whether it has a line break.
+fn Sheet.invalid_row(self, text: Str, error: csv.ParseError) -> Text {
+  var reader = csv.reader(text, ',')
+  while (reader.next() catch _ { false }) and reader.line < error.line {}
+  if reader.line < error.line or has_line_break(reader.row) {
+    @remark(reader.line, line_break_message)
+  } else {
+    @remark(error.line, "{error.kind.message()}")
+  }
 }
 
 fn check_header(sheet: Sheet, names: [Text]) {
@@ -66,7 +85,7 @@ fn check_header(sheet: Sheet, names: [Text]) {
   }
 }
 
-// Evens out the spaces and line breaks that typing leaves in cells.
+// Evens out the spaces that typing leaves in cells.
 fn tidy_row(line: Int, names: [Text], cells: [Text]) -> Row {
   var row = Row { line, cells: Map() }
   for at, name in names {

@@ -9,8 +9,8 @@ fn outcome(text: Str) -> List<Text> {
 }
 
 test "a spreadsheet's export is read whatever its column order, case and spacing" {
-  text = "\u{feff}Count,Comment, Part\r\n 3,top shelf,\"A \n\u{a0}1\"\r\n,,\r\n\r\n4,,B\r\n"
-  expect outcome(text) == ["2 A 1=3", "6 B=4"]
+  text = "\u{feff}Count,Comment, Part\r\n 3,top shelf,\"A \t\u{a0}1\"\r\n,,\r\n\r\n4,,B\r\n"
+  expect outcome(text) == ["2 A 1=3", "5 B=4"]
 }
 
 test "a missing or unknown column is refused" {
@@ -35,12 +35,31 @@ test "broken CSV is reported with its line" {
   expect outcome("part,count\nA,1\n\"B,2\n") == ["2 A=1", "stock.csv:3: a quote isn't closed"]
 }
 
+test "a CR with no LF isn't blamed on a quote in the row above" {
+  expect outcome("part,count\nA,1\n\n{each("\rB,2", "B\r,2", "B,2\r", "\r")}")
+    == ["2 A=1", "stock.csv:4: a CR isn't followed by an LF"]
+}
+
 const line_break = "a cell runs over more than one line, and a stray \" may be the cause"
 
 test "ditto marks don't hide the rows between them" {
   ending = each("\n", "\r\n")
   rows: List<Text> = ["part,count,comment", `OLD,3,"`, `NEW,4,"`, "COPY,5,"]
   expect outcome(rows.join(ending)) == ["4 COPY=5", "stock.csv:2: {line_break}"]
+}
+
+test "a line break is refused in any cell, even where a spreadsheet wrote it" {
+  cell = "\"top{each("\n", "\r\n", "\r")}shelf\""
+  row = each("{cell},3,", "A,{cell},", "A,3,{cell}", ",,{cell}")
+  expect outcome("part,count,comment\n{row}\n") == ["stock.csv:2: {line_break}"]
+  expect outcome("\npart,count,\"comment\n\"\nA,3,\n") == ["stock.csv:2: {line_break}"]
+}
+
+test "a stray quote is reported where its row starts, though the CSV breaks further down" {
+  below = each(`C,4,"top, left"`, `C,4,12" bin`, `C,4,",more`)
+  expect outcome("part,count,comment\nA,1,\n\nB,3,\"\nD,2,\n{below}\n")
+    == ["2 A=1", "stock.csv:4: {line_break}"]
+  expect outcome("part,count,\"\n{below}\n") == ["stock.csv:1: {line_break}"]
 }
 
 // What someone might type in a comment, and whether it's a whole cell on one line.
