@@ -89,6 +89,18 @@ test "quoted commas, doubled quotes and Windows line ends are read" with scenari
   })
 }
 
+test "a 'same as' row that overlaps a 'replaces' row exits with 1, and writes nothing"
+    with scenarios {
+  with_book(() => {
+    replacements: List<Text> = ["C,same as,A,Hiace,2010,2015", "C,replaces,A,Hiace,2005,2012"]
+    write_file("book/replacements.csv", Sample { replacements }.texts()[:replacements])
+    result = run_command("book out")
+    expect result.exit_code == 1 and result.stdout == ""
+    expect result.stderr.starts_with("replacements.csv:2: this 'same as' row clashes with line 3,")
+    expect read_file("out/families.csv") is none
+  })
+}
+
 test "a missing sheet or operand exits with 2" with scenarios {
   with_book(() => {
     remove_file("book/kits.csv")

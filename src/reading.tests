@@ -85,3 +85,11 @@ test "a count that isn't exact is refused" {
   expect mistakes_in(Sample { stock: ["A,{count}"] })
     == ["stock.csv:2: '{count}' isn't a whole number from 0 to 9223372036854775807"]
 }
+
+test "a 'same as' row can't cancel a 'replaces' row" {
+  expect mistakes_in(Sample { replacements: ["B,replaces,A,Hiace,2005,2009", "A,same as,B,,,"] })
+    == [
+      "replacements.csv:3: this 'same as' row clashes with line 2, where B replaces A one way. "
+        + "An exception to that row must cover only some of its model years, and no others",
+    ]
+}
