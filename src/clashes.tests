@@ -1,0 +1,49 @@
+import ./model { Holding, Link, Model, Scope }
+import ./remodel
+
+// Every way to fill in a row's vehicle and years, including not at all.
+fn all_scopes(vehicles: [Scope]) -> List<Scope?> {
+  var scopes: List<Scope?> = [none]
+  for whole in vehicles {
+    for from in whole.from..=whole.to {
+      for to in from..=whole.to { scopes.push(Scope { ..whole, from, to }) }
+    }
+  }
+
+  scopes
+}
+
+test "a 'same as' row is accepted just if it leaves a 'replaces' row alone, or is narrower" {
+  set_time_limit(120s)
+  fleet: List<Scope> = [
+    Scope { vehicle: 0, from: 2001, to: 2003 },
+    Scope { vehicle: 1, from: 2002, to: 2003 },
+  ]
+
+  vehicles = fleet[..each(0..=2)]
+  scopes = all_scopes(vehicles)
+  one_way = Link { part: 1, other: 0, is_mutual: false, scope: each(scopes) }
+  (part, other) = each((0, 1), (1, 0))
+  same = Link { part, other, is_mutual: true, scope: each(scopes) }
+  (same_line, one_way_line) = each((2, 3), (3, 2))
+  given = Model {
+    vehicles,
+    links: if same_line == 2 { [same, one_way] } else { [one_way, same] },
+
+    // Either part may be a kit, though a row that gives a loose part for one isn't followed.
+    holdings: [Holding { kit: each(0, 1, 2), part: 3, quantity: 1 }],
+  }
+
+  one_way_years = given.slots().filter(slot => one_way.holds_on(slot))
+  same_years = given.slots().filter(slot => same.holds_on(slot))
+  shared = same_years.count(slot => one_way_years.has(slot))
+  is_allowed = shared == 0 or shared == same_years.size < one_way_years.size
+  _ = remodel.remodel(given.sample().texts()) catch refusal {
+    expect not is_allowed and refusal.mistakes.size == 1
+    expect refusal.mistakes[0].starts_with("replacements.csv:{same_line}: ")
+    expect refusal.mistakes[0].contains(" line {one_way_line},")
+    return
+  }
+
+  expect is_allowed
+}
