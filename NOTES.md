@@ -3,9 +3,10 @@
 ## Open questions
 These are where a slip in the book can still do harm.
 
-- **Should `NEW replaces OLD` with `NEW same as OLD` be a mistake?** Today `same as` wins, even over
-  a `replaces` row for particular years, and the two can share a family with no query. That's also
-  how the yard says that a loop is meant. The alternative is to refuse or query the pair.
+- **May several `same as` rows add up to all of a `replaces` row?** Today they may, since rows are
+  compared in pairs. So "one way, except on the Hiace, and except on the Caravan" is accepted in a
+  book with just those two, and the parts can share a family with no query. So can two parts that
+  fit only the years of one exception. The alternative is to refuse or query such a `replaces` row.
 - **Should a kit be held to the vehicles that its contents fit?** Today only a `does not fit` row on
   something inside it narrows it. Otherwise it keeps its own vehicles, or those of a part that it
   replaces, and the difference shows only in the queries. The alternative is to drop those years.
@@ -20,6 +21,7 @@ These are where a slip in the book can still do harm.
    turns a one-way replacement around.
 6. A run writes all of its files or none, and never overwrites anything.
 7. No line of a sheet is silently read as part of another row.
+8. A `same as` row never cancels a `replaces` row, except as a narrower exception to it.
 
 ## Other rules
 - The book and the new system's files are both folders of CSV files, which README.md lays out.
@@ -37,9 +39,13 @@ These are where a slip in the book can still do harm.
   Punctuation counts, so 04465-26420 and 0446526420 are different parts.
 - A part or a vehicle that isn't listed, or is listed twice, is a mistake. So are an unknown column,
   a control character, a year outside its vehicle's, and a kit that's inside itself.
-- Mistakes are reported in rounds: vehicles and parts, the other sheets, kits inside themselves, and
-  then loops. Mending one round may uncover the next. A row that isn't valid CSV, or has the wrong
-  number of cells, ends its sheet's list.
+- Mistakes are reported in rounds: vehicles and parts, the other sheets, kits inside themselves,
+  `same as` rows that clash, and then loops. Mending one round may uncover the next. A row that
+  isn't valid CSV, or has the wrong number of cells, ends its sheet's list.
+- A `same as` row that clashes is reported once, naming the first `replaces` row that it clashes
+  with. It clashes whatever the parts fit, even if one is a kit, and even if the `replaces` row has
+  an opposite. In a book with one vehicle, naming it with all its years is no narrower than naming
+  none.
 - A line break in a cell is an LF or a CR. A quote that's never closed is reported as just that.
 - Several stock rows for one part are added up. A part with none opens at 0. Counts are whole and
   not negative.

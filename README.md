@@ -34,10 +34,13 @@ otherwise hide the rows between them.
 - A chain counts for a model year only if every part in it fits that year.
 - Parts share a family when they fit just the same model years, and can replace each other on all of
   them. Kits also have to hold the same quantities of the same families.
+- Two opposite `replaces` rows mean both ways, on the years that both cover.
+- A `same as` row and a `replaces` row about the same two parts are a mistake if they share a model
+  year. The one exception is a `same as` row whose years all lie within the other's, and are fewer,
+  as in "one way, except on the Caravan". A row with no vehicle covers every year of every vehicle.
 - A chain that leads back against a one-way row is a mistake, as when a copy is the `same as` both
-  an old part and its replacement. Correct a row, or add one that says the swap does go both ways.
-- A row isn't one way on the years where another row says the reverse of the same two parts. So
-  `same as` overrides `replaces`, with no query.
+  an old part and its replacement. Correct a row. Or if the swap does go both ways, add the opposite
+  `replaces` row, with the same vehicle and years as the one that's reported.
 
 ## The results
 | File | Has |

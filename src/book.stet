@@ -9,12 +9,16 @@ pub type Count = Int where it >= 0
 pub data Book {
   vehicles: List<Vehicle> = [],
   parts: List<Part> = [],
+  replacements: List<Replacement> = [],
   set_aside: List<SetAside> = [],
   stock: List<Counted> = [],
 }
 
 // A row of the stock sheet: loose pieces of a part, or whole boxes of a kit.
 pub data Counted { part: PartId, count: Count }
+
+// A row of replacements.csv, as it was written. It's mutual if it says "same as".
+pub data Replacement { part: PartId, other: PartId, is_mutual: Bool, only_on: Span?, line: Int }
 
 // A row that would have a loose part stand in for a kit, and isn't followed in that direction.
 pub data SetAside { loose: PartId, kit: PartId, line: Int }

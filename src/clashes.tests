@@ -1,5 +1,21 @@
-import ./model { Holding, Link, Model, Scope }
+import ./model { Holding, Link, Model, Scope, random_model }
 import ./remodel
+import ./samples { Sample }
+
+test "a swap can be one way, except on the Caravan" {
+  sample = Sample {
+    parts: ["OLD,", "NEW,"],
+    fits: ["OLD,fits,Hiace,,", "OLD,fits,Caravan,,"],
+    replacements: ["NEW,replaces,OLD,,,", "OLD,same as,NEW,Caravan,,"],
+    stock: ["OLD,3", "NEW,4"],
+  }
+
+  remodeled = remodel.remodel(sample.texts())
+  expect remodeled.summary()
+    == "Parts:          2\nFamilies:       2\nOpening stock:  7\nQueries:        0"
+  expect remodeled.files()["mechanics_list.txt"]
+    .contains("    one way only: Hiace 2005-2015\n    either way: Caravan 2001-2012\n")
+}
 
 // Every way to fill in a row's vehicle and years, including not at all.
 fn all_scopes(vehicles: [Scope]) -> List<Scope?> {
@@ -46,4 +62,26 @@ test "a 'same as' row is accepted just if it leaves a 'replaces' row alone, or i
   }
 
   expect is_allowed
+}
+
+test "a random book is refused at just the rows that clash in the model" {
+  set_time_limit(120s)
+  var refused = 0
+  for seed in 0..2000 {
+    given = random_model(u64(seed))
+    var expected = List<Text>()
+    for at, link in given.links {
+      if given.is_clashing(link) { expected.push("replacements.csv:{at + 2}") }
+    }
+
+    _ = given.sample().book() catch refusal {
+      expect refusal.mistakes.map(mistake => "{mistake.cut_text(": ").0}") == expected
+      refused += 1
+      continue
+    }
+
+    expect expected.is_empty()
+  }
+
+  expect refused >= 100
 }

@@ -166,6 +166,22 @@ pub fn Model.is_fitted(self, part: Int, can: Answers) -> Bool {
   can[part][part] or @holdings.any(holding => holding.part == part and @is_fitted(holding.kit, can))
 }
 
+// The link is a "same as" row that meets a "replaces" row, and isn't a narrower exception to it.
+pub fn Model.is_clashing(self, same: Link) -> Bool {
+  own = @slots().filter(slot => same.holds_on(slot))
+  same.is_mutual and @links.any(link => {
+    theirs = @slots().filter(slot => link.holds_on(slot))
+    not link.is_mutual
+      and same.directions().has((link.part, link.other))
+      and own.any(slot => theirs.has(slot))
+      and not (own.all(slot => theirs.has(slot)) and own.size < theirs.size)
+  })
+}
+
+pub fn Model.without_clashes(self) -> Model {
+  Model { ..self, links: @links.filter(link => not @is_clashing(link)) }
+}
+
 // The lines of the one-way rows that a chain leads back against.
 pub fn Model.contradicted_lines(self) -> Set<Int> {
   var lines = Set<Int>()

@@ -9,7 +9,7 @@ pub type Printed { files: Map<Text, Text> }
 pub fn cases_in_random_books(check: fn(Model, Printed) -> Int) -> Int {
   var cases = 0
   for seed in 0..2000 {
-    given = random_model(u64(seed))
+    given = random_model(u64(seed)).without_clashes()
     remodeled = remodel.remodel(given.sample().texts()) catch _ { continue }
     cases += check(given, Printed { files: remodeled.files() })
   }

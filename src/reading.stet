@@ -2,9 +2,10 @@
 import graph
 import unicode
 import ./book {
-  Book, Count, Counted, FitNote, Packed, Part, PartId, SetAside, Span, Substitute, Vehicle,
-  VehicleId, is_cross_referenced, only_kits_replace_kits,
+  Book, Count, Counted, FitNote, Packed, Part, PartId, Replacement, SetAside, Span, Substitute,
+  Vehicle, VehicleId, is_cross_referenced, only_kits_replace_kits,
 }
+import ./clashes
 import ./sheets { Mistake, Refusal, Row, Sheet }
 import ./years { Year, Years }
 
@@ -31,6 +32,7 @@ pub fn read_book(texts: Map<Sheet, Text>) -> Book {
   // Kits come before replacements, which have to know whether a part is one.
   draft.add_sheets([:fits, :kits, :replacements, :stock], texts)
   draft.measure_kit_depths()
+  clashes.refuse_clashes(draft.book)
   draft.book
 }
 
@@ -111,6 +113,7 @@ fn Draft.add_replacement(edit self, row: Row) {
 
   is_restricted = ["vehicle", "from", "to"].any(column => not row.cell(column).is_empty())
   only_on: Span? = if is_restricted { @span_in(row) } else { none }
+  @book.replacements.push(Replacement { part, other, is_mutual, only_on, line: row.line })
   @add_substitute(other, Substitute { part, only_on, line: row.line })
   if is_mutual {
     @add_substitute(part, Substitute { part: other, only_on, line: row.line })

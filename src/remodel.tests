@@ -19,9 +19,9 @@ const telltales: List<Text> = [
 
 const other_cases: List<Text> = ["refusal", "shared family", "shared kit family"]
 
-// Returns the kinds of case that this seed's book had.
+// Returns the kinds of case that this seed's book had. clashes.tests tries it with its clashes in.
 fn compare_with_model(seed: u64) -> Set<Text> {
-  given = random_model(seed)
+  given = random_model(seed).without_clashes()
   contradicted = given.contradicted_lines()
   remodeled = remodel(given.sample().texts()) catch refusal {
     expect not refusal.mistakes.is_empty()
