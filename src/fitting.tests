@@ -1,4 +1,5 @@
 import ./book { VehicleId }
+import ./remodel
 import ./samples { Sample }
 import ./years { Year }
 
@@ -52,4 +53,57 @@ test "a kit doesn't fit where anything inside it is noted not to" {
 
   expect on_hiace(sample, 2009) == "A B"
   expect on_hiace(sample, 2010) == ""
+}
+
+// The summary, and then the lines of one file.
+fn results_for(sample: Sample, file: Str) -> List<Text> {
+  remodeled = remodel.remodel(sample.texts())
+  "{remodeled.summary()}\n{remodeled.files()[file]}".lines().map(line => "{line}")
+}
+
+test "a kit takes only the years that its contents fit, and the row is queried for the rest" {
+  sample = Sample {
+    vehicles: ["Hiace,2005,2018", "Caravan,2001,2012"],
+    parts: ["OLD,", "NEW,", "KIT,", "TWIN,"],
+    fits: ["OLD,fits,Hiace,,", "NEW,fits,Hiace,2010,2018", "TWIN,fits,Hiace,2010,2018"],
+    replacements: ["KIT,replaces,OLD,,,", "KIT,same as,TWIN,,,"],
+    kits: ["KIT,NEW,1", "TWIN,NEW,1"],
+    stock: ["OLD,3", "KIT,2", "TWIN,1"],
+  }
+
+  expect results_for(sample, "queries.txt") == [
+    "Parts:          4",
+    "Families:       3",
+    "Opening stock:  6",
+    "Queries:        1",
+    "replacements.csv:2: KIT isn't offered for OLD on Hiace 2005-2009, which its fits leave out",
+  ]
+  expect results_for(sample, "family_vehicles.csv").last() == "F0003,Hiace,2010,2018"
+  expect results_for(sample, "mechanics_list.txt")[8..11] == [
+    "Need F0001: OLD, 3 in stock",
+    "  Fit kit F0003: KIT or TWIN, 3 in stock",
+    "    one way only: Hiace 2010-2018",
+  ]
+}
+
+test "a kit with a bag of parts for another vehicle takes no years, and isn't offered" {
+  sample = Sample {
+    vehicles: ["Hiace,2005,2018", "Caravan,2001,2012"],
+    parts: ["OLD,", "NEW,", "BAG,", "KIT,"],
+    fits: ["OLD,fits,Hiace,,", "NEW,fits,Caravan,,"],
+    replacements: ["KIT,replaces,OLD,,,"],
+    kits: ["BAG,NEW,2", "KIT,BAG,1"],
+    stock: ["KIT,2"],
+  }
+
+  expect results_for(sample, "queries.txt") == [
+    "Parts:          4",
+    "Families:       4",
+    "Opening stock:  2",
+    "Queries:        3",
+    "BAG isn't known to fit any vehicle, so it's in a family alone",
+    "KIT isn't known to fit any vehicle, so it's in a family alone",
+    "replacements.csv:2: KIT isn't offered for OLD on Hiace 2005-2018, which its fits leave out",
+  ]
+  expect not results_for(sample, "mechanics_list.txt").any(line => line.contains("Fit kit"))
 }
