@@ -1,4 +1,6 @@
 import ./book { VehicleId }
+import ./model { Model }
+import ./printed { Printed, cases_in_random_books }
 import ./remodel
 import ./samples { Sample }
 import ./years { Year }
@@ -106,4 +108,26 @@ test "a kit with a bag of parts for another vehicle takes no years, and isn't of
     "replacements.csv:2: KIT isn't offered for OLD on Hiace 2005-2018, which its fits leave out",
   ]
   expect not results_for(sample, "mechanics_list.txt").any(line => line.contains("Fit kit"))
+}
+
+// Returns how many of the years that kits have borrowed were checked against a part inside.
+fn expect_contents_to_fit(given: Model, results: Printed) -> Int {
+  var checked = 0
+  for kit in model.all_parts().filter(part => given.fit_rows(part).is_empty()) {
+    for part in given.parts_inside(kit) {
+      rows = given.fit_rows(part)
+      if rows.is_empty() { continue }
+      for slot in results.slots_of(kit) {
+        expect rows.any(row => row.scope.has(slot))
+        checked += 1
+      }
+    }
+  }
+
+  checked
+}
+
+test "no kit borrows a model year that the 'fits' rows of a part inside it leave out" {
+  set_time_limit(120s)
+  expect cases_in_random_books(expect_contents_to_fit) >= 100
 }

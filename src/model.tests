@@ -114,6 +114,17 @@ pub fn Model.depth_of(self, part: Int) -> Int {
   held.map(holding => @depth_of(holding.part) + 1).max() else 0
 }
 
+// All that the kit holds, at any depth.
+pub fn Model.parts_inside(self, kit: Int) -> List<Int> {
+  @holdings
+    .filter(holding => holding.kit == kit)
+    .flat_map(holding => @parts_inside(holding.part) + [holding.part])
+}
+
+pub fn Model.fit_rows(self, part: Int) -> List<Note> {
+  @notes.filter(note => note.part == part and note.fits)
+}
+
 pub fn Model.count_of(self, part: Int) -> Int {
   @stock.filter(row => row.0 == part).sum(row => row.1)
 }

@@ -74,12 +74,6 @@ test "a part is queried inside a bag that has no vehicles but its kit's" {
   ]
 }
 
-fn parts_inside(given: Model, kit: Int) -> List<Int> {
-  given.holdings
-    .filter(holding => holding.kit == kit)
-    .flat_map(holding => parts_inside(given, holding.part) + [holding.part])
-}
-
 // The model years on which a query says that a kit would fit this part.
 fn queried_slots(results: Printed, part: Int) -> List<Slot> {
   results.text("queries.txt")
@@ -93,7 +87,7 @@ fn queried_slots(results: Printed, part: Int) -> List<Slot> {
 fn expect_kit_queries(given: Model, results: Printed) -> Int {
   var gaps = 0
   for kit in model.all_parts() {
-    for part in parts_inside(given, kit) {
+    for part in given.parts_inside(kit) {
       known = results.slots_of(part)
       if known.is_empty() { continue }
       for slot in results.slots_of(kit).filter(slot => not known.has(slot)) {
