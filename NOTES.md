@@ -1,15 +1,10 @@
 # Notes
 
 ## Open questions
-These are where a slip in the book can still do harm.
-
 - **May several `same as` rows add up to all of a `replaces` row?** Today they may, since rows are
   compared in pairs. So "one way, except on the Hiace, and except on the Caravan" is accepted in a
   book with just those two, and the parts can share a family with no query. So can two parts that
   fit only the years of one exception. The alternative is to refuse or query such a `replaces` row.
-- **Should a kit be held to the vehicles that its contents fit?** Today only a `does not fit` row on
-  something inside it narrows it. Otherwise it keeps its own vehicles, or those of a part that it
-  replaces, and the difference shows only in the queries. The alternative is to drop those years.
 
 ## Rules that must always hold
 1. Parts share a family only when each can replace every other on all the family's vehicles.
@@ -22,6 +17,7 @@ These are where a slip in the book can still do harm.
 6. A run writes all of its files or none, and never overwrites anything.
 7. No line of a sheet is silently read as part of another row.
 8. A `same as` row never cancels a `replaces` row, except as a narrower exception to it.
+9. A kit never borrows a model year that the `fits` rows of a part inside it leave out.
 
 ## Other rules
 - The book and the new system's files are both folders of CSV files, which README.md lays out.
@@ -50,10 +46,12 @@ These are where a slip in the book can still do harm.
 - Several stock rows for one part are added up. A part with none opens at 0. Counts are whole and
   not negative.
 - Opposite `replaces` rows mean the same as one `same as` row, on the years that both cover.
-- A kit doesn't fit where anything inside it has a `does not fit` row. Otherwise, being packed
-  together passes no vehicles between a kit and its contents.
-- A kit that fits more than a part inside it, at any depth, is queried at the row that packs the
-  part. It makes no difference whether the part has its own `fits` rows or takes another's.
+- A kit doesn't fit where anything inside it has a `does not fit` row, and those years aren't
+  queried. Being packed together gives no vehicles to a kit or to its contents.
+- Years that a kit can't borrow are queried at the replacement row, in the same words as for any
+  part whose fits leave them out.
+- A kit that still fits more than a part inside it, at any depth, is queried at the row that packs
+  the part.
 - A part that fits no vehicle keeps its stock, in a family of its own.
 - Families are numbered in the order of parts.csv, with each kit after all the loose parts and its
   own contents. So the codes can change when the book does, and a run's files belong together.

@@ -29,7 +29,8 @@ pub fn parts_that_fit(book: Book, at: ModelYear) -> List<PartId> {
     if seen.add(note.part) { fitting.push(note.part) }
   }
 
-  var next = 0
+  noted = Set.of(notes.filter(note => note.years.has(at.year)).map(note => note.part))
+  var verdicts = Map<PartId, Bool>(), next = 0
   while next < fitting.size {
     invariant every part in fitting { fits(book, part, at) }
 
@@ -50,6 +51,7 @@ pub fn parts_that_fit(book: Book, at: ModelYear) -> List<PartId> {
       newer = substitute.part
       if not substitute.holds_on(at) or book.parts[newer].has_own_fits { continue }
       if barred.has(newer) { continue }
+      if book.parts[newer].is_kit() and leaves_out(book, newer, noted, edit verdicts) { continue }
       proof meaning.fits_by_replacing(book, newer, older, at)
       if seen.add(newer) { fitting.push(newer) }
     }
@@ -60,6 +62,28 @@ pub fn parts_that_fit(book: Book, at: ModelYear) -> List<PartId> {
 
   proof meaning.has_all_fitting(book, at, seen)
   fitting
+}
+
+// Whether the kit, or anything inside it, has "fits" rows and isn't among the parts that are
+// `noted` for the year. `verdicts` keeps the answers, so that no kit is opened twice.
+fn leaves_out(
+  book: Book,
+  kit: PartId,
+  noted: Set<PartId>,
+  edit verdicts: Map<PartId, Bool>,
+) -> Bool {
+  if verdicts.get(kit) is some(verdict) { return verdict }
+  unjudged = graph.reachable([kit], part => {
+    book.parts[part].contents.keys().filter(inner => not verdicts.has(inner))
+  })
+
+  for part in unjudged.keys().sorted_by(part => book.parts[part].depth) {
+    listed = book.parts[part]
+    verdicts[part] = (listed.has_own_fits and not noted.has(part))
+      or listed.contents.any((inner, _) => verdicts[inner])
+  }
+
+  verdicts[kit]
 }
 
 // Returns the parts that are noted not to fit, and every kit that holds one.

@@ -57,6 +57,39 @@ test "a kit doesn't fit where anything inside it is noted not to" {
   expect on_hiace(sample, 2010) == ""
 }
 
+test "no chain passes through a kit on a year that a part inside it leaves out" {
+  sample = Sample {
+    fits: ["A,fits,Hiace,,", "D,fits,Hiace,2010,"],
+    replacements: ["B,replaces,A,,,", "C,replaces,B,,,"],
+    kits: ["B,D,1", "C,A,1"],
+  }
+
+  expect on_hiace(sample, 2009) == "A"
+  expect on_hiace(sample, 2010) == "A B C D"
+}
+
+test "an inner kit keeps its own fits, and both they and its contents' narrow the outer kit" {
+  sample = Sample {
+    fits: ["A,fits,Hiace,,", "C,fits,Hiace,,2012", "D,fits,Hiace,2010,"],
+    replacements: ["B,replaces,A,,,"],
+    kits: ["B,C,1", "C,D,1"],
+  }
+
+  expect on_hiace(sample, 2009) == "A C"
+  expect on_hiace(sample, 2010) == "A B C D"
+  expect on_hiace(sample, 2013) == "A D"
+}
+
+test "a part with no fits of its own doesn't narrow its kit" {
+  sample = Sample {
+    fits: ["A,fits,Hiace,,", "D,fits,Hiace,2010,"],
+    replacements: ["B,replaces,A,,,", "C,same as,D,,,"],
+    kits: ["B,C,1"],
+  }
+
+  expect on_hiace(sample, 2009) == "A B"
+}
+
 // The summary, and then the lines of one file.
 fn results_for(sample: Sample, file: Str) -> List<Text> {
   remodeled = remodel.remodel(sample.texts())

@@ -36,9 +36,23 @@ spec fn is_barred_within(book: Book, part: PartId, at: ModelYear, rows: Int) -> 
   }
 }
 
+// The part has "fits" rows that leave this model year out, or something inside it has, however
+// deep.
+pub spec fn is_left_out(book: Book, part: PartId, at: ModelYear) -> Bool {
+  opaque
+  any length: Length { is_left_out_within(book, part, at, length.rows) }
+}
+
+spec fn is_left_out_within(book: Book, part: PartId, at: ModelYear, rows: Int) -> Bool {
+  if rows <= 0 { return false }
+  (has_any_fit_row(book, part) and not has_fit_row(book, part, at)) or any inner: PartId {
+    holds(book, part, inner) and is_left_out_within(book, inner, at, rows - 1)
+  }
+}
+
 // The records support the part on this model year. It has a "fits" row for it, or else it has no
-// such row at all, and replaces a part that fits. The chain has to end, so parts can't vouch for
-// each other.
+// such row at all, holds nothing that's left out, and replaces a part that fits. The chain has to
+// end, so parts can't vouch for each other.
 pub spec fn fits(book: Book, part: PartId, at: ModelYear) -> Bool {
   opaque
   any length: Length { fits_within(book, part, at, length.rows) }
@@ -47,6 +61,7 @@ pub spec fn fits(book: Book, part: PartId, at: ModelYear) -> Bool {
 spec fn fits_within(book: Book, part: PartId, at: ModelYear, rows: Int) -> Bool {
   if rows <= 0 or is_barred(book, part, at) { return false }
   if has_any_fit_row(book, part) { return has_fit_row(book, part, at) }
+  if is_left_out(book, part, at) { return false }
   any older: PartId {
     is_recorded(book, part, older, at) and fits_within(book, older, at, rows - 1)
   }

@@ -154,9 +154,13 @@ pub fn Model.answers(self, slot: Slot) -> Answers {
   var fits = List.filled(part_count, false)
   for _ in parts {
     for part in parts {
-      own = @notes.filter(note => note.part == part and note.fits)
+      own = @fit_rows(part)
+      may_borrow = own.is_empty() and @parts_inside(part).all(inner => {
+        @fit_rows(inner).is_empty() or @fit_rows(inner).any(note => note.scope.has(slot))
+      })
+
       is_supported = own.any(note => note.scope.has(slot))
-        or (own.is_empty() and parts.any(older => fits[older] and @row_says(part, older, slot)))
+        or (may_borrow and parts.any(older => fits[older] and @row_says(part, older, slot)))
       fits[part] = is_supported and not @is_barred(part, slot)
     }
   }

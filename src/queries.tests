@@ -48,6 +48,20 @@ test "a kit that fits more than its contents is queried" {
     == ["kits.csv:2: A would be fitted with the kit K on Hiace 2015, which its fits leave out"]
 }
 
+test "years that a kit can't borrow are queried at its replacement row, until a row settles them" {
+  var sample = Sample {
+    parts: ["A,", "B,", "K,"],
+    fits: ["A,fits,Hiace,,", "B,fits,Hiace,2008,"],
+    replacements: ["K,replaces,A,,,"],
+    kits: ["K,B,1"],
+  }
+
+  expect queries_on(sample)
+    == ["replacements.csv:2: K isn't offered for A on Hiace 2005-2007, which its fits leave out"]
+  sample.fits.push("{each("B,fits", "B,does not fit", "K,does not fit")},Hiace,,2007")
+  expect queries_on(sample) == []
+}
+
 test "a kit that fits more than the copy in it is queried, like a kit of the original" {
   sample = Sample {
     parts: ["A,", "Copy,", "K,"],

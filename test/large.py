@@ -69,6 +69,13 @@ def lopsided_books():
     nested = [f"P{part},P{part + 1},1000" for part in range(49_999)]
     assert remodel("nested", 50_000, fits=fits, kits=nested) == 50_000
 
+    # Every one of those kits would borrow from P0, and the innermost part fits only some years.
+    borrowing = [f"P{part},replaces,P0,,," for part in range(1, 49_999)]
+    narrower = [*fits, "P49999,fits,V0,2010,"]
+    remodel("narrowed", 50_000, fits=narrower, replacements=borrowing, kits=nested[1:])
+    years = [row["from"] for row in rows_of("narrowed", "family_vehicles.csv")]
+    assert years == ["1990"] + ["2010"] * 49_999
+
     chain = [f"P{part + 1},replaces,P{part},,," for part in range(499)]
     assert remodel("chain", 500, fits=fits, replacements=chain) == 500
     with open("chain-out/mechanics_list.txt") as text:
