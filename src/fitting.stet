@@ -1,7 +1,7 @@
 // Decides which parts fit one model year of one vehicle.
 import graph
 import ./book { Book, ModelYear, PartId, has_any_fit_row, is_cross_referenced }
-import ./meaning { fits, has_heirs_of, is_barred, is_noted }
+import ./meaning { fits, has_fit_row, has_heirs_of, is_barred, is_left_out, is_noted }
 
 // Starts from the "fits" rows, and follows replacements to parts that have no such rows.
 pub fn parts_that_fit(book: Book, at: ModelYear) -> List<PartId> {
@@ -33,6 +33,7 @@ pub fn parts_that_fit(book: Book, at: ModelYear) -> List<PartId> {
   var verdicts = Map<PartId, Bool>(), next = 0
   while next < fitting.size {
     invariant every part in fitting { fits(book, part, at) }
+    invariant are_verdicts_on(book, at, verdicts)
 
     invariant every i in 0..next { has_heirs_of(book, at, seen, fitting[i]) }
 
@@ -42,16 +43,24 @@ pub fn parts_that_fit(book: Book, at: ModelYear) -> List<PartId> {
     for done, substitute in substitutes {
       invariant every part: PartId { seen.has(part) == fitting.has(part) }
       invariant every part in seen_before { seen.has(part) }
+      invariant are_verdicts_on(book, at, verdicts)
       invariant every row in substitutes[..done] {
         if row.holds_on(at) {
-          seen.has(row.part) or barred.has(row.part) or has_any_fit_row(book, row.part)
+          seen.has(row.part)
+            or barred.has(row.part)
+            or has_any_fit_row(book, row.part)
+            or is_left_out(book, row.part, at)
         }
       }
 
       newer = substitute.part
       if not substitute.holds_on(at) or book.parts[newer].has_own_fits { continue }
       if barred.has(newer) { continue }
-      if book.parts[newer].is_kit() and leaves_out(book, newer, noted, edit verdicts) { continue }
+      proof meaning.left_out_by_row_or_contents(book, newer, at)
+      if book.parts[newer].is_kit() and leaves_out(book, newer, at, noted, edit verdicts) {
+        continue
+      }
+
       proof meaning.fits_by_replacing(book, newer, older, at)
       if seen.add(newer) { fitting.push(newer) }
     }
@@ -64,20 +73,32 @@ pub fn parts_that_fit(book: Book, at: ModelYear) -> List<PartId> {
   fitting
 }
 
+spec fn are_verdicts_on(book: Book, at: ModelYear, verdicts: Map<PartId, Bool>) -> Bool {
+  every part, verdict in verdicts { verdict == is_left_out(book, part, at) }
+}
+
 // Whether the kit, or anything inside it, has "fits" rows and isn't among the parts that are
 // `noted` for the year. `verdicts` keeps the answers, so that no kit is opened twice.
 fn leaves_out(
   book: Book,
   kit: PartId,
+  at: ModelYear,
   noted: Set<PartId>,
   edit verdicts: Map<PartId, Bool>,
 ) -> Bool {
+  proved require is_cross_referenced(book), are_verdicts_on(book, at, verdicts)
+  proved require every part: PartId { noted.has(part) == has_fit_row(book, part, at) }
+  claim result == is_left_out(book, kit, at), are_verdicts_on(book, at, verdicts)
+
   if verdicts.get(kit) is some(verdict) { return verdict }
   unjudged = graph.reachable([kit], part => {
     book.parts[part].contents.keys().filter(inner => not verdicts.has(inner))
   })
 
   for part in unjudged.keys().sorted_by(part => book.parts[part].depth) {
+    invariant are_verdicts_on(book, at, verdicts)
+
+    proof meaning.left_out_by_row_or_contents(book, part, at)
     listed = book.parts[part]
     verdicts[part] = (listed.has_own_fits and not noted.has(part))
       or listed.contents.any((inner, _) => verdicts[inner])

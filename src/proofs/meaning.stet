@@ -71,6 +71,39 @@ proof fn has_all_barred_within(book: Book, at: ModelYear, found: Set<PartId>, ro
   if rows > 0 { has_all_barred_within(book, at, found, rows - 1) }
 }
 
+pub proof fn left_out_by_row_or_contents(book: Book, part: PartId, at: ModelYear) {
+  claim is_left_out(book, part, at)
+    == ((has_any_fit_row(book, part) and not has_fit_row(book, part, at))
+      or any inner: PartId { holds(book, part, inner) and is_left_out(book, inner, at) })
+
+  if has_any_fit_row(book, part) and not has_fit_row(book, part, at) {
+    left_out_by_chain(book, part, at, Length { rows: 1 })
+  }
+
+  prove every inner: PartId {
+    every length: Length {
+      if holds(book, part, inner) and is_left_out_within(book, inner, at, length.rows) {
+        is_left_out(book, part, at)
+      }
+    }
+  } by {
+    left_out_by_chain(book, part, at, Length { rows: length.rows + 1 })
+  }
+
+  prove every inner: PartId {
+    every length: Length {
+      if is_left_out_within(book, inner, at, length.rows - 1) { is_left_out(book, inner, at) }
+    }
+  } by {
+    left_out_by_chain(book, inner, at, Length { rows: length.rows - 1 })
+  }
+}
+
+proof fn left_out_by_chain(book: Book, part: PartId, at: ModelYear, length: Length) {
+  require is_left_out_within(book, part, at, length.rows)
+  claim is_left_out(book, part, at)
+}
+
 pub proof fn fits_by_row(book: Book, part: PartId, at: ModelYear) {
   require has_fit_row(book, part, at), not is_barred(book, part, at)
   claim fits(book, part, at)
@@ -81,6 +114,7 @@ pub proof fn fits_by_row(book: Book, part: PartId, at: ModelYear) {
 pub proof fn fits_by_replacing(book: Book, part: PartId, older: PartId, at: ModelYear) {
   require is_recorded(book, part, older, at), fits(book, older, at)
   require not has_any_fit_row(book, part), not is_barred(book, part, at)
+  require not is_left_out(book, part, at)
   claim fits(book, part, at)
 
   prove every length: Length {
@@ -99,7 +133,10 @@ proof fn fits_by_chain(book: Book, part: PartId, at: ModelYear, length: Length) 
 pub spec fn has_heirs_of(book: Book, at: ModelYear, found: Set<PartId>, older: PartId) -> Bool {
   every part: PartId {
     if is_recorded(book, part, older, at) {
-      found.has(part) or has_any_fit_row(book, part) or is_barred(book, part, at)
+      found.has(part)
+        or has_any_fit_row(book, part)
+        or is_barred(book, part, at)
+        or is_left_out(book, part, at)
     }
   }
 }
@@ -199,6 +236,7 @@ pub proof fn same_rows_mean_the_same(book: Book, a: ModelYear, b: ModelYear) {
   }
 
   prove every part: PartId { is_barred(book, part, a) == is_barred(book, part, b) }
+  prove every part: PartId { is_left_out(book, part, a) == is_left_out(book, part, b) }
 
   prove every part: PartId { fits(book, part, a) == fits(book, part, b) }
   prove every length: Length { have_same_chains(book, a, b, length.rows) }
