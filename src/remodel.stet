@@ -65,8 +65,8 @@ pub fn remodel(texts: Map<Sheet, Text>) -> Remodeled {
   // An offer is only marked "either way" where a chain leads back too.
   claim if succeeds { substitutions.either_way_is_true(given, made, result.offers) }
 
-  // No family or offer turns a one-way row around, goes against a "does not fit" row, or gives a
-  // loose part for a kit.
+  // No family or offer turns a one-way row around, goes against a "does not fit" row, gives a loose
+  // part for a kit, or has a kit borrow a model year that a part inside it leaves out.
   claim if succeeds {
     every family in made { harms.is_safe_family(given, family) }
   }

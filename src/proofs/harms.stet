@@ -76,4 +76,30 @@ proof fn chain_is_safe(book: Book, part: PartId, needed: PartId, at: ModelYear) 
   claim is_safe_swap(book, part, needed, at)
 
   meaning.no_chain_lowers(book, at, other => Int(is_listed_kit(book, other)), part, needed)
+  prove not meaning.is_left_out(book, part, at) or has_any_fit_row(book, part)
+  prove every nest: List<PartId> {
+    if nest.first() == part and is_nested(book, nest) and not meaning.is_left_out(book, part, at) {
+      every inner in nest {
+        has_fit_row(book, inner, at) or not has_any_fit_row(book, inner)
+      }
+    }
+  } by {
+    nothing_is_left_out(book, nest, at, nest.size - 1)
+  }
+}
+
+proof fn nothing_is_left_out(book: Book, nest: [PartId], at: ModelYear, last: Int) {
+  require is_nested(book, nest), 0 <= last < nest.size, not meaning.is_left_out(book, nest[0], at)
+  decreases last
+  claim not meaning.is_left_out(book, nest[last], at)
+  claim every i in 0..=last {
+    has_fit_row(book, nest[i], at) or not has_any_fit_row(book, nest[i])
+  }
+
+  if last > 0 {
+    nothing_is_left_out(book, nest, at, last - 1)
+    meaning.left_out_by_row_or_contents(book, nest[last - 1], at)
+  }
+
+  meaning.left_out_by_row_or_contents(book, nest[last], at)
 }
