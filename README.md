@@ -78,6 +78,10 @@ laid out as files. The claims are on `remodel` in [src/remodel.stet](src/remodel
 - No family and no substitution turns a one-way row around, goes against a `does not fit` row, or
   gives a loose part for a kit. A `replaces` row only counts as one way where no row says the
   reverse.
+- No family and no substitution has a kit with no `fits` rows on a model year that the `fits` rows
+  of something inside it leave out.
+- An accepted book has no `same as` row that shares a model year with a `replaces` row about the
+  same parts, unless it's a narrower exception to that row. The check refuses no other book.
 
 It's also proved that the command starts at most one save, of just the files of a book that it has
 accepted, and exits with 1 if the book is refused and with 3 if the save fails.
@@ -86,13 +90,15 @@ One thing is checked on every run: the order in which a library numbers the loop
 rule about one-way rows rests on it. If it were wrong, the run would panic and write nothing.
 
 The rest is only tested:
-- Reading the sheets' text into a book, and laying the answers out as text.
+- Reading the sheets' text into a book, which includes refusing a line break in a cell, and laying
+  the answers and the mistakes out as text.
 - That a good book is accepted, and that a run ends without a panic.
 - That parts which could share a family do, and that "one way only" is never said of a swap that
   works both ways.
 - The families' numbers, the queries, the summary, and the mechanic's list's order, stock figures
-  and advice on kits. A kit may be offered for a part that it doesn't hold, or fit a year that a
-  part in it doesn't. The proofs allow both, and the warning and the query are only tested.
+  and advice on kits. A kit may be offered for a part that it doesn't hold. Within the two limits
+  above, it may also fit a year that a part in it doesn't. The proofs allow both, and the warning
+  and the query are only tested.
 - That the files are saved, that the folder appears whole or not at all, and that it overwrites
   nothing. This is tried under simulated crashes, disk failures and two runs at once.
 

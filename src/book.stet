@@ -20,6 +20,19 @@ pub data Counted { part: PartId, count: Count }
 // A row of replacements.csv, as it was written. It's mutual if it says "same as".
 pub data Replacement { part: PartId, other: PartId, is_mutual: Bool, only_on: Span?, line: Int }
 
+// The span has only years in which its vehicle was made.
+pub spec fn is_listed_span(book: Book, span: Span) -> Bool {
+  book.vehicles.get(Int(span.vehicle)) is some(vehicle)
+    and vehicle.years.first <= span.years.first
+    and span.years.last <= vehicle.years.last
+}
+
+pub spec fn replaces_on_listed_years(book: Book) -> Bool {
+  every row in book.replacements {
+    if row.only_on is some(span) { is_listed_span(book, span) }
+  }
+}
+
 // A row that would have a loose part stand in for a kit, and isn't followed in that direction.
 pub data SetAside { loose: PartId, kit: PartId, line: Int }
 

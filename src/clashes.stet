@@ -1,12 +1,59 @@
 // Finds "same as" rows that would cancel a "replaces" row about the same two parts. Only the yard
 // knows which of the two is wrong, so the book is refused.
-import ./book { Book, PartId, Replacement, Span }
+part proofs/clashes
+
+import ./book {
+  Book, ModelYear, PartId, Replacement, Span, VehicleId, is_listed_span, replaces_on_listed_years,
+}
+import ./meaning { is_listed_year }
 import ./sheets { Refusal, Sheet }
 
+// A row with no vehicle covers every year of every vehicle.
+spec fn covers(book: Book, only_on: Span?, at: ModelYear) -> Bool {
+  if only_on is some(span) { span.covers(at) } else { is_listed_year(book, at) }
+}
+
+spec fn share_a_year(book: Book, a: Span?, b: Span?) -> Bool {
+  any at: ModelYear { covers(book, a, at) and covers(book, b, at) }
+}
+
+spec fn has_year_outside(book: Book, a: Span?, b: Span?) -> Bool {
+  any at: ModelYear { covers(book, a, at) and not covers(book, b, at) }
+}
+
+// The two share a model year, and `same` isn't a narrower exception to `one_way`.
+spec fn cancels(book: Book, same: Span?, one_way: Span?) -> Bool {
+  opaque
+  is_exception = has_year_outside(book, one_way, same) and not has_year_outside(book, same, one_way)
+  share_a_year(book, same, one_way) and not is_exception
+}
+
+spec fn are_about_same_parts(a: Replacement, b: Replacement) -> Bool {
+  (a.part == b.part and a.other == b.other) or (a.part == b.other and a.other == b.part)
+}
+
+spec fn cancels_a_row(book: Book, same: Replacement) -> Bool {
+  same.is_mutual and any row in book.replacements {
+    not row.is_mutual
+      and are_about_same_parts(same, row)
+      and cancels(book, same.only_on, row.only_on)
+  }
+}
+
+pub spec fn has_no_clashes(book: Book) -> Bool {
+  every row in book.replacements { not cancels_a_row(book, row) }
+}
+
 pub fn refuse_clashes(book: Book) {
+  proved require replaces_on_listed_years(book)
+  claim succeeds == has_no_clashes(book)
+
   by_parts = book.replacements.filter(row => not row.is_mutual).group_by(row => parts_of(row))
   var mistakes = List<Text>()
-  for same in book.replacements {
+  for done, same in book.replacements {
+    invariant mistakes.is_empty()
+      == every row in book.replacements[..done] { not cancels_a_row(book, row) }
+
     if not same.is_mutual { continue }
     rows = by_parts.get(parts_of(same)) else continue
     if rows.first_where(row => clash(book, same.only_on, row.only_on)) is some(row) {
@@ -22,8 +69,13 @@ fn parts_of(row: Replacement) -> (PartId, PartId) {
   if Int(row.part) < Int(row.other) { (row.part, row.other) } else { (row.other, row.part) }
 }
 
-// Whether the two share a model year, though `same` isn't a narrower exception to `one_way`.
 fn clash(book: Book, same: Span?, one_way: Span?) -> Bool {
+  proved require if same is some(span) { is_listed_span(book, span) }
+  proved require if one_way is some(span) { is_listed_span(book, span) }
+  claim result == cancels(book, same, one_way)
+
+  proof try_ends(book, same, one_way, same)
+  proof try_ends(book, same, one_way, one_way)
   match (same, one_way) {
     (none, _) => not book.vehicles.is_empty()
     (some(span), none) => book.vehicles.size == 1 and span.years == book.vehicles[0].years

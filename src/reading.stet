@@ -3,7 +3,7 @@ import graph
 import unicode
 import ./book {
   Book, Count, Counted, FitNote, Packed, Part, PartId, Replacement, SetAside, Span, Substitute,
-  Vehicle, VehicleId, is_cross_referenced, only_kits_replace_kits,
+  Vehicle, VehicleId, is_cross_referenced, only_kits_replace_kits, replaces_on_listed_years,
 }
 import ./clashes
 import ./sheets { Mistake, Refusal, Row, Sheet }
@@ -18,10 +18,13 @@ type Draft {
   claim every _, part in @part_ids { Int(part) < @book.parts.size }
   claim is_cross_referenced(@book)
   claim only_kits_replace_kits(@book)
+  claim replaces_on_listed_years(@book)
 
 pub fn read_book(texts: Map<Sheet, Text>) -> Book {
   claim if succeeds {
-    is_cross_referenced(result) and only_kits_replace_kits(result)
+    is_cross_referenced(result)
+      and only_kits_replace_kits(result)
+      and clashes.has_no_clashes(result)
   }
 
   var draft = Draft {}

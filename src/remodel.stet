@@ -1,6 +1,7 @@
 // The whole job, from the text of the book's sheets to the text of the files to write.
 import ./bands
 import ./book { Book }
+import ./clashes
 import ./exports
 import ./families { Catalog }
 import ./harms
@@ -29,6 +30,9 @@ pub fn remodel(texts: Map<Sheet, Text>) -> Remodeled {
   claim if succeeds {
     reading.read_book(texts) returns read and identical(read, given)
   }
+
+  // A "same as" row never cancels a "replaces" row, except as a narrower exception to it.
+  claim if succeeds { clashes.has_no_clashes(given) }
 
   // Parts share a family only when each can replace every other on all the family's vehicles.
   claim if succeeds {
