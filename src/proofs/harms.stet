@@ -76,7 +76,6 @@ proof fn chain_is_safe(book: Book, part: PartId, needed: PartId, at: ModelYear) 
   claim is_safe_swap(book, part, needed, at)
 
   meaning.no_chain_lowers(book, at, other => Int(is_listed_kit(book, other)), part, needed)
-  prove not meaning.is_left_out(book, part, at) or has_any_fit_row(book, part)
   prove every nest: List<PartId> {
     if nest.first() == part and is_nested(book, nest) and not meaning.is_left_out(book, part, at) {
       every inner in nest {
@@ -100,6 +99,4 @@ proof fn nothing_is_left_out(book: Book, nest: [PartId], at: ModelYear, last: In
     nothing_is_left_out(book, nest, at, last - 1)
     meaning.left_out_by_row_or_contents(book, nest[last - 1], at)
   }
-
-  meaning.left_out_by_row_or_contents(book, nest[last], at)
 }
