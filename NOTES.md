@@ -45,7 +45,6 @@
 - A line break in a cell is an LF or a CR. A quote that's never closed is reported as just that.
 - Several stock rows for one part are added up. A part with none opens at 0. Counts are whole and
   not negative.
-- Opposite `replaces` rows mean the same as one `same as` row, on the years that both cover.
 - A kit doesn't fit where anything inside it has a `does not fit` row, and those years aren't
   queried. Being packed together gives no vehicles to a kit or to its contents.
 - Years that a kit can't borrow are queried at the replacement row, in the same words as for any

@@ -81,7 +81,8 @@ laid out as files. The claims are on `remodel` in [src/remodel.stet](src/remodel
 - No family and no substitution has a kit with no `fits` rows on a model year that the `fits` rows
   of something inside it leave out.
 - An accepted book has no `same as` row that shares a model year with a `replaces` row about the
-  same parts, unless it's a narrower exception to that row. The check refuses no other book.
+  same parts, unless it's a narrower exception to that row. It's proved in
+  [src/clashes.stet](src/clashes.stet) that this check refuses no other book.
 
 It's also proved that the command starts at most one save, of just the files of a book that it has
 accepted, and exits with 1 if the book is refused and with 3 if the save fails.
