@@ -1,10 +1,10 @@
 # Notes
 
 ## Open questions
-- **May several `same as` rows add up to all of a `replaces` row?** Today they may, since rows are
-  compared in pairs. So "one way, except on the Hiace, and except on the Caravan" is accepted in a
-  book with just those two, and the parts can share a family with no query. So can two parts that
-  fit only the years of one exception. The alternative is to refuse or query such a `replaces` row.
+- **Should earlier results be refused for damage that the ticket doesn't list?** Today they are where
+  the changes would otherwise be a guess: a kit's code with no row in kit_contents.csv, a loose code
+  with one, and two rows there for the same kit and content. No run writes those. A code that's
+  retired twice, and rows of years that overlap, can only mean one thing, and are accepted.
 
 ## Rules that must always hold
 1. Parts share a family only when each can replace every other on all the family's vehicles.
@@ -18,6 +18,11 @@
 7. No line of a sheet is silently read as part of another row.
 8. A `same as` row never cancels a `replaces` row, except as a narrower exception to it.
 9. A kit never borrows a model year that the `fits` rows of a part inside it leave out.
+10. No two families share a code. An earlier code only goes to a family of its kind with a part that
+    last bore it, and never once retired.
+11. The changes give every difference in a part's code or count, or a kept code's vehicles or
+    contents, and nothing untrue.
+12. `--since` never alters which parts share a family, or their vehicles, stock or substitutes.
 
 ## Other rules
 - The book and the new system's files are both folders of CSV files, which README.md lays out.
@@ -42,6 +47,8 @@
   with. It clashes whatever the parts fit, even if one is a kit, and even if the `replaces` row has
   an opposite. In a book with one vehicle, naming it with all its years is no narrower than naming
   none.
+- Rows are compared for clashes in pairs. Several narrower `same as` rows may add up to all of a
+  `replaces` row, and that's neither refused nor queried.
 - A line break in a cell is an LF or a CR. A quote that's never closed is reported as just that.
 - Several stock rows for one part are added up. A part with none opens at 0. Counts are whole and
   not negative.
@@ -52,8 +59,23 @@
 - A kit that still fits more than a part inside it, at any depth, is queried at the row that packs
   the part.
 - A part that fits no vehicle keeps its stock, in a family of its own.
-- Families are numbered in the order of parts.csv, with each kit after all the loose parts and its
-  own contents. So the codes can change when the book does, and a run's files belong together.
+- A plain run numbers the families in the order of parts.csv, with each kit after all the loose
+  parts and its own contents. So without `--since`, the codes can change when the book does.
+- With `--since`, an earlier code is paired with each family of its kind that has a part that bore
+  it. Pairs rank by the shared parts' stock today, then by their number, then by lowest code, then
+  by a plain run's order. Going down the ranking, the family takes the code if both are free.
+- The other families count on from the highest earlier code, live or retired, in a plain run's
+  order. A code that no family takes is retired for good, in retired.csv.
+- Whatever goes in order of family goes in order of code, by number.
+- changes.txt has eight runs of lines: Move, Add, Drop, Recount, Retire, loses, gains and holds. The
+  summary counts them, and they're printed after it.
+- Earlier results are read like the book's sheets, and whatever a run wrote is accepted. A file that
+  can't be read exits with 2, though retired.csv may be missing. A malformed cell, a part listed
+  twice, a code of both kinds or both live and retired, or files that disagree, exit with 1.
+- A code is an F, in either case, and a number from 1 that's padded to just four digits. So F1 and
+  F00001 are malformed. If the numbers ran out, at 2^63, the run would exit with 1.
+- Mistakes in the earlier results are reported after the book's, in rounds: families.csv, the other
+  files, and then what those leave out.
 - The mechanic's list includes substitutes that are out of stock, after those that are in stock. For
   kits inside kits, it shows one level at a time.
 - Queries come in five runs: parts with no vehicle, loose parts given for kits, rows whose years the
