@@ -1,7 +1,8 @@
 // Lays out the CSV files that the new stock system imports.
 import csv
 import ./book { Book }
-import ./families { Catalog, FamilyId, family_code }
+import ./codes { Codes, code_label, in_code_order }
+import ./families { Catalog }
 
 fn table_with(header: [Text]) -> csv.Writer {
   var writer = csv.Writer.for_programs(',', line_ending: :lf)
@@ -9,36 +10,37 @@ fn table_with(header: [Text]) -> csv.Writer {
   writer
 }
 
-pub fn members(book: Book, catalog: Catalog) -> Text {
+pub fn members(book: Book, catalog: Catalog, codes: Codes) -> Text {
   var writer = table_with(["family", "kind", "part", "description"])
-  for id: FamilyId, family in catalog.families {
-    for member in family.parts {
+  for id in in_code_order(catalog, codes) {
+    for member in catalog.families[id].parts {
       part = book.parts[member]
       kind = if part.is_kit() { "kit" } else { "loose" }
-      writer.write_row([family_code(id), kind, part.number, part.description])
+      writer.write_row([code_label(codes[id]), kind, part.number, part.description])
     }
   }
 
   writer.take_text()
 }
 
-pub fn vehicles(book: Book, catalog: Catalog) -> Text {
+pub fn vehicles(book: Book, catalog: Catalog, codes: Codes) -> Text {
   var writer = table_with(["family", "vehicle", "from", "to"])
-  for id: FamilyId, family in catalog.families {
-    for span in family.vehicles {
+  for id in in_code_order(catalog, codes) {
+    for span in catalog.families[id].vehicles {
       name = book.vehicles[span.vehicle].name
-      writer.write_row([family_code(id), name, "{span.years.first}", "{span.years.last}"])
+      writer.write_row([code_label(codes[id]), name, "{span.years.first}", "{span.years.last}"])
     }
   }
 
   writer.take_text()
 }
 
-pub fn kit_contents(catalog: Catalog) -> Text {
+pub fn kit_contents(catalog: Catalog, codes: Codes) -> Text {
   var writer = table_with(["kit_family", "content_family", "quantity"])
-  for id: FamilyId, family in catalog.families {
-    for content in family.contents {
-      writer.write_row([family_code(id), family_code(content.family), "{content.quantity}"])
+  for id in in_code_order(catalog, codes) {
+    for content in catalog.families[id].contents.sorted_by(content => codes[content.family]) {
+      held = code_label(codes[content.family])
+      writer.write_row([code_label(codes[id]), held, "{content.quantity}"])
     }
   }
 
@@ -46,11 +48,11 @@ pub fn kit_contents(catalog: Catalog) -> Text {
 }
 
 // One row for each part, so that the file can be checked against the shelves.
-pub fn opening_stock(book: Book, catalog: Catalog, on_hand: [i128]) -> Text {
+pub fn opening_stock(book: Book, catalog: Catalog, codes: Codes, on_hand: [i128]) -> Text {
   var writer = table_with(["family", "part", "count"])
-  for id: FamilyId, family in catalog.families {
-    for part in family.parts {
-      writer.write_row([family_code(id), book.parts[part].number, "{on_hand[Int(part)]}"])
+  for id in in_code_order(catalog, codes) {
+    for part in catalog.families[id].parts {
+      writer.write_row([code_label(codes[id]), book.parts[part].number, "{on_hand[Int(part)]}"])
     }
   }
 

@@ -1,5 +1,6 @@
 // Cells and numbers that the model's books don't have.
 import csv
+import ./codes { Codes }
 import ./remodel
 import ./samples { Sample }
 
@@ -53,4 +54,28 @@ test "the first and last possible years are written, and the ones between aren't
 test "an empty book gives files with just their headers" {
   file = each("families.csv", "family_vehicles.csv", "kit_contents.csv", "opening_stock.csv")
   expect read_back(Sample { vehicles: [], parts: [] }, file) == []
+}
+
+test "every file goes in order of code, by number" {
+  sample = Sample {
+    parts: ["A,", "B,", "K,"],
+    fits: ["A,fits,Hiace,,", "K,fits,Caravan,,"],
+    replacements: ["B,replaces,A,,,"],
+    kits: ["K,A,1", "K,B,2"],
+  }
+
+  files = remodel.remodel(sample.texts()).files_with(Codes { items: [10000, 9999, 7] })
+  expect files["families.csv"].ends_with("\nF0007,kit,K,\nF9999,loose,B,\nF10000,loose,A,\n")
+  expect files["family_vehicles.csv"].ends_with(
+    "\nF0007,Caravan,2001,2012\nF9999,Hiace,2005,2015\nF10000,Hiace,2005,2015\n"
+  )
+  expect files["kit_contents.csv"].ends_with("\nF0007,F9999,2\nF0007,F10000,1\n")
+  expect files["opening_stock.csv"].ends_with("\nF0007,K,0\nF9999,B,0\nF10000,A,0\n")
+  expect files["mechanics_list.txt"].lines().filter(line => line.ends_with("in stock")) == [
+    "Need F9999: B, 0 in stock",
+    "  Open kit F0007: K, 0 in stock",
+    "Need F10000: A, 0 in stock",
+    "  Open kit F0007: K, 0 in stock",
+    "  Fit F9999: B, 0 in stock",
+  ]
 }

@@ -39,8 +39,6 @@ pub fn Catalog.family_of(self, part: PartId) -> FamilyId {
 
 pub fn Catalog.vehicles_for(self, part: PartId) -> [Span] { @families[@family_of(part)].vehicles }
 
-pub fn family_code(family: FamilyId) -> Text { "F{(Int(family) + 1).zero_pad(4)}" }
-
 // The position of a band, and of a group in that band.
 data Seat { band: Size, group: Size }
 type Seats = SideTable<PartId, List<Seat>>

@@ -1,6 +1,7 @@
 // Words the list that a mechanic looks in when the part that's needed isn't on the shelf.
 import ./book { Book, Span }
-import ./families { Catalog, FamilyId, family_code }
+import ./codes { Codes, code_label, in_code_order }
+import ./families { Catalog, FamilyId }
 import ./substitutions { Substitution, Substitutions }
 
 const heading = """
@@ -10,7 +11,12 @@ const heading = """
   """
 
 // What's needed to describe a family.
-type Shelves { book: read Book, catalog: read Catalog, stock: SideTable<FamilyId, i128> }
+type Shelves {
+  book: read Book,
+  catalog: read Catalog,
+  codes: read Codes,
+  stock: SideTable<FamilyId, i128>,
+}
 
 // One way to meet a need, from the stock of `source`.
 data Option { source: FamilyId, text: Text }
@@ -18,6 +24,7 @@ data Option { source: FamilyId, text: Text }
 pub fn mechanics_list(
   book: Book,
   catalog: Catalog,
+  codes: Codes,
   substitutions: Substitutions,
   on_hand: [i128],
 ) -> Text {
@@ -25,7 +32,7 @@ pub fn mechanics_list(
     catalog.families,
     family => family.parts.sum(part => on_hand[Int(part)]),
   )
-  shelves = Shelves { book, catalog, stock }
+  shelves = Shelves { book, catalog, codes, stock }
 
   var options = SideTable<FamilyId, List<Option>>.filled(catalog.families, [])
   for id: FamilyId, family in catalog.families {
@@ -40,10 +47,10 @@ pub fn mechanics_list(
   }
 
   var list = "{heading}\n"
-  for id: FamilyId, _ in catalog.families {
+  for id in in_code_order(catalog, codes) {
     if options[id].is_empty() { continue }
     list.add("\nNeed {shelves.describe(id)}\n")
-    options[id].sort_by(option => (shelves.stock[option.source] == 0, Int(option.source)))
+    options[id].sort_by(option => (shelves.stock[option.source] == 0, codes[option.source]))
     for option in options[id] { list.add(option.text) }
   }
 
@@ -90,5 +97,5 @@ fn Shelves.describe(self, id: FamilyId) -> Text {
   kind = if first.is_kit() { "kit " } else { "" }
   numbers = parts.map(part => "{@book.parts[part].number}").join(" or ")
   description = if first.description.is_empty() { "" } else { " ({first.description})" }
-  "{kind}{family_code(id)}: {numbers}{description}, {@stock[id]} in stock"
+  "{kind}{code_label(@codes[id])}: {numbers}{description}, {@stock[id]} in stock"
 }

@@ -2,6 +2,7 @@
 import ./bands
 import ./book { Book }
 import ./clashes
+import ./codes { Codes, plain_codes }
 import ./exports
 import ./families { Catalog }
 import ./harms
@@ -93,13 +94,15 @@ pub fn remodel(texts: Map<Sheet, Text>) -> Remodeled {
   Remodeled { book, catalog, on_hand, offers, questions }
 }
 
-pub fn Remodeled.files(self) -> Map<Text, Text> {
+pub fn Remodeled.files(self) -> Map<Text, Text> { @files_with(plain_codes(@catalog)) }
+
+pub fn Remodeled.files_with(self, codes: Codes) -> Map<Text, Text> {
   var files = Map<Text, Text>()
-  files["families.csv"] = exports.members(@book, @catalog)
-  files["family_vehicles.csv"] = exports.vehicles(@book, @catalog)
-  files["kit_contents.csv"] = exports.kit_contents(@catalog)
-  files["opening_stock.csv"] = exports.opening_stock(@book, @catalog, @on_hand)
-  files["mechanics_list.txt"] = mechanics_list(@book, @catalog, @offers, @on_hand)
+  files["families.csv"] = exports.members(@book, @catalog, codes)
+  files["family_vehicles.csv"] = exports.vehicles(@book, @catalog, codes)
+  files["kit_contents.csv"] = exports.kit_contents(@catalog, codes)
+  files["opening_stock.csv"] = exports.opening_stock(@book, @catalog, codes, @on_hand)
+  files["mechanics_list.txt"] = mechanics_list(@book, @catalog, codes, @offers, @on_hand)
   files["queries.txt"] = @questions.map(question => "{question}\n").join("")
   files
 }
