@@ -53,7 +53,7 @@ fn Draft.add_sheets(edit self, chosen: [Sheet], texts: Map<Sheet, Text>) {
     invariant chosen[..at].has(:replacements) or has_no_replacements(@book)
 
     text = texts.get(sheet) else panic("the caller loads every sheet")
-    mistakes += sheets.each_row(sheet, text, row => @add_row(sheet, row))
+    mistakes += sheets.each_row(sheet.layout(), text, row => @add_row(sheet, row))
   }
 
   if not mistakes.is_empty() { fail Refusal { mistakes } }
@@ -77,7 +77,7 @@ fn Draft.add_vehicle(edit self, row: Row) {
   name = row.filled_cell("vehicle")
   key = unicode.name_key(name)
   if @vehicle_ids.has(key) { fail Mistake { message: "vehicle '{name}' is listed twice" } }
-  years = ordered_years(parse_year(row.filled_cell("from")), parse_year(row.filled_cell("to")))
+  years = years_in(row)
   @book.vehicles.push(Vehicle { name, years })
   @vehicle_ids[key] = VehicleId.at(@book.vehicles, @book.vehicles.size - 1)
 }
@@ -198,6 +198,10 @@ fn model_year(vehicle: Vehicle, cell: Str) -> Year? {
   }
 
   year
+}
+
+pub fn years_in(row: Row) -> Years {
+  ordered_years(parse_year(row.filled_cell("from")), parse_year(row.filled_cell("to")))
 }
 
 fn parse_year(cell: Str) -> Year {

@@ -1,4 +1,4 @@
-// Reads the rows of the book's CSV files, and collects the mistakes in them.
+// Reads the rows of CSV files, and collects the mistakes in them.
 import csv
 import unicode
 
@@ -19,12 +19,19 @@ const line_break_message = `a cell runs over more than one line, and a stray " m
 
 pub fn Sheet.file_name(self) -> Text { "{@name}.csv" }
 
-pub fn Sheet.remark(self, line: Int, message: Str) -> Text { "{@file_name()}:{line}: {message}" }
+pub fn Sheet.layout(self) -> Layout { Layout { file_name: @file_name(), header: @header } }
+
+pub fn Sheet.remark(self, line: Int, message: Str) -> Text { @layout().remark(line, message) }
+
+// A file that's read by rows: one of the book's sheets, or of an earlier run's results.
+pub data Layout { file_name: Text, header: Text }
+
+pub fn Layout.remark(self, line: Int, message: Str) -> Text { "{@file_name}:{line}: {message}" }
 
 // The failure for one row.
 pub data Mistake { message: Text }
 
-// The failure for a whole book. Each mistake begins with its file and line.
+// The failure for a whole folder. Each mistake begins with its file and line.
 pub data Refusal { mistakes: List<Text> }
 
 pub type Row { pub readonly line: Int, cells: Map<Text, Text> }
@@ -40,7 +47,7 @@ pub fn Row.filled_cell(self, column: Str) -> Str {
 }
 
 // Passes each row that isn't blank to `accept`, and returns all the mistakes that were found.
-pub fn each_row(sheet: Sheet, text: Str, accept: fn(Row) fails Mistake) -> List<Text> {
+pub fn each_row(sheet: Layout, text: Str, accept: fn(Row) fails Mistake) -> List<Text> {
   var mistakes = List<Text>()
   {
     var reader = csv.named_reader(text, ',')
@@ -67,7 +74,7 @@ fn has_line_break(cells: [Text]) -> Bool { cells.any(cell => cell.has('\n') or c
 
 // A stray quote may only make its row invalid some lines further down, so this goes back to find
 // where the row starts, and whether it has a line break.
-fn Sheet.invalid_row(self, text: Str, error: csv.ParseError) -> Text {
+fn Layout.invalid_row(self, text: Str, error: csv.ParseError) -> Text {
   var reader = csv.reader(text, ',')
   while (reader.next() catch _ { false }) and reader.line < error.line {}
   if reader.line < error.line or has_line_break(reader.row) {
@@ -77,7 +84,7 @@ fn Sheet.invalid_row(self, text: Str, error: csv.ParseError) -> Text {
   }
 }
 
-fn check_header(sheet: Sheet, names: [Text]) {
+fn check_header(sheet: Layout, names: [Text]) {
   found = names.filter(name => name != ignored_column).sorted()
   wanted: List<Text> = sheet.header.split(',').map(name => "{name}").sorted()
   if found != wanted {

@@ -1,7 +1,7 @@
 // Returns the rows of a stock sheet, followed by its mistakes.
 fn outcome(text: Str) -> List<Text> {
   var rows = List<Text>()
-  mistakes = each_row(:stock, text, row => {
+  mistakes = each_row(Sheet.stock.layout(), text, row => {
     rows.push("{row.line} {row.filled_cell("part")}={row.cell("count")}")
   })
 
@@ -87,7 +87,7 @@ test "each line is read as a row of its own, or the first that isn't one is repo
   for comment in comments { text.add("{cells}{comment.typed}{ending}") }
 
   var lines_read = List<Int>()
-  mistakes = each_row(sheet, text, row => lines_read.push(row.line))
+  mistakes = each_row(sheet.layout(), text, row => lines_read.push(row.line))
   if comments.find_where(comment => not comment.is_whole) is some(at) {
     expect mistakes.first() is some(first) and first.starts_with("{sheet.file_name()}:{at + 2}: ")
   } else {
