@@ -1,7 +1,7 @@
 // Lays out the CSV files that the new stock system imports.
 import csv
 import ./book { Book }
-import ./codes { Codes, code_label, in_code_order }
+import ./codes { Code, Codes, code_label, in_code_order }
 import ./families { Catalog }
 
 fn table_with(header: [Text]) -> csv.Writer {
@@ -56,5 +56,11 @@ pub fn opening_stock(book: Book, catalog: Catalog, codes: Codes, on_hand: [i128]
     }
   }
 
+  writer.take_text()
+}
+
+pub fn retired(codes: Set<Code>) -> Text {
+  var writer = table_with(["family"])
+  for code in codes.keys().sorted() { writer.write_row([code_label(code)]) }
   writer.take_text()
 }

@@ -16,9 +16,9 @@ import ./substitutions { Offer, Substitutions, is_listed, substitutions_in }
 
 // The answers that `remodel`'s claims are about. Laying them out as text is only tested.
 pub type Remodeled {
-  book: Book,
-  catalog: Catalog,
-  on_hand: List<i128>,
+  pub readonly book: Book,
+  pub readonly catalog: Catalog,
+  pub readonly on_hand: List<i128>,
   offers: Substitutions,
   questions: List<Text>,
 }
