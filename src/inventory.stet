@@ -1,5 +1,9 @@
 // What one run's results say is on the shelves, in a form that can be compared with another's.
-import ./codes { Code }
+import unicode
+import ./book { PartId }
+import ./codes { Code, Codes }
+import ./families { FamilyId }
+import ./remodel { Remodeled }
 import ./years { Years }
 
 // Parts and vehicles are listed under the `unicode.name_key` of their names.
@@ -20,3 +24,19 @@ pub data Coded {
 
 // The ranges may overlap, and be in any order.
 pub data Fitted { name: Text, years: List<Years> = [] }
+
+// Today's inventory, as the files will give it, with its parts in the order of parts.csv.
+pub fn inventory_of(remodeled: Remodeled, codes: Codes, take retired: Set<Code>) -> Inventory {
+  (book, catalog) = (remodeled.book, remodeled.catalog)
+  var inventory = Inventory { retired }
+  for id: PartId, part in book.parts {
+    (code, count) = (codes[catalog.family_of(id)], remodeled.on_hand[Int(id)])
+    inventory.parts[unicode.name_key(part.number)] = Stocked { number: part.number, code, count }
+  }
+
+  for id: FamilyId, family in catalog.families {
+    inventory.families[codes[id]] = Coded { is_kit: book.parts[family.parts[0]].is_kit() }
+  }
+
+  inventory
+}
