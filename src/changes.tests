@@ -36,3 +36,53 @@ test "counts that are larger than any in a book are read back and compared exact
   expect changes_since(plain_files(earlier), today)
     == ["Recount A from 18446744073709551614 to 18446744073709551615"]
 }
+
+test "years are lost and gained by code, vehicle and year, with consecutive years on one line" {
+  earlier = Sample {
+    vehicles: ["HIACE,2005,2015", "caravan,2001,2012", "Dyna,2001,2012"],
+    parts: ["B,", "A,"],
+    fits: ["A,fits,Hiace,,", "A,fits,Caravan,,2003", "A,fits,Dyna,,", "B,fits,Hiace,2010,2010"],
+  }
+
+  today = Sample {
+    vehicles: ["Hiace,2005,2016", "CARAVAN,2001,2012", "bongo,2001,2002"],
+    parts: ["A,", "B,"],
+    fits: ["A,fits,Hiace,2008,", "A,does not fit,Hiace,2010,2010", "A,fits,Caravan,2003,2005"]
+      + ["A,fits,Bongo,,", "B,fits,Hiace,2009,2011"],
+  }
+
+  expect changes_since(plain_files(earlier), today) == [
+    "F0002 loses caravan 2001-2002",
+    "F0002 loses Dyna 2001-2012",
+    "F0002 loses HIACE 2005-2007",
+    "F0002 loses HIACE 2010",
+    "F0001 gains Hiace 2009",
+    "F0001 gains Hiace 2011",
+    "F0002 gains bongo 2001-2002",
+    "F0002 gains CARAVAN 2004-2005",
+    "F0002 gains Hiace 2016",
+  ]
+}
+
+test "a kept kit's contents are compared by code, and new or retired codes have no such lines" {
+  most = Int.max_value()
+  earlier = Sample {
+    parts: ["A,", "B,", "C,", "K,", "Old,"],
+    fits: ["A,fits,Hiace,,", "Old,fits,Hiace,,"],
+    replacements: ["B,same as,A,,,"],
+    kits: ["K,A,{most}", "K,B,{most}", "K,C,1", "Old,A,1"],
+  }
+
+  today = Sample {
+    parts: ["D,", "A,", "B,", "K,", "New,"],
+    fits: ["A,fits,Hiace,,", "New,fits,Hiace,,"],
+    replacements: ["B,same as,A,,,"],
+    kits: ["K,D,3", "K,B,2", "New,A,1"],
+  }
+
+  expect changes_since(plain_files(earlier), today).filter(line => line.starts_with("F")) == [
+    "F0003 holds 2 of F0001, not 18446744073709551614",
+    "F0003 holds 0 of F0002, not 1",
+    "F0003 holds 3 of F0005, not 0",
+  ]
+}

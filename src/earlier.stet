@@ -2,7 +2,7 @@
 // their mistakes.
 import unicode
 import ./codes { Code, code_label }
-import ./inventory { Coded, Fitted, Inventory, Stocked }
+import ./inventory { Coded, Inventory, Stocked }
 import ./reading { years_in }
 import ./sheets { Layout, Mistake, Refusal, Row }
 
@@ -76,10 +76,7 @@ fn Draft.add_part(edit self, row: Row) {
 
 fn Draft.add_years(edit self, row: Row) {
   code = @live_code_in(row, "family")
-  name = row.filled_cell("vehicle")
-  years = years_in(row)
-  edit vehicles = @inventory.families[code].vehicles
-  vehicles.get_or_insert(unicode.name_key(name), Fitted { name }).years.push(years)
+  @inventory.families[code].add_years(row.filled_cell("vehicle"), years_in(row))
 }
 
 fn Draft.add_content(edit self, row: Row) {

@@ -1,3 +1,4 @@
+import ./inventory { Fitted }
 import ./years { Years }
 
 const sample_rows = Map<Export, Text>.of_pairs([

@@ -25,6 +25,10 @@ pub data Coded {
 // The ranges may overlap, and be in any order.
 pub data Fitted { name: Text, years: List<Years> = [] }
 
+pub fn Coded.add_years(edit self, vehicle: Str, years: Years) {
+  @vehicles.get_or_insert(unicode.name_key(vehicle), Fitted { name: vehicle }).years.push(years)
+}
+
 // Today's inventory, as the files will give it, with its parts in the order of parts.csv.
 pub fn inventory_of(remodeled: Remodeled, codes: Codes, take retired: Set<Code>) -> Inventory {
   (book, catalog) = (remodeled.book, remodeled.catalog)
@@ -35,7 +39,13 @@ pub fn inventory_of(remodeled: Remodeled, codes: Codes, take retired: Set<Code>)
   }
 
   for id: FamilyId, family in catalog.families {
-    inventory.families[codes[id]] = Coded { is_kit: book.parts[family.parts[0]].is_kit() }
+    var coded = Coded { is_kit: book.parts[family.parts[0]].is_kit() }
+    for span in family.vehicles {
+      coded.add_years(book.vehicles[span.vehicle].name, span.years)
+    }
+
+    for content in family.contents { coded.contents[codes[content.family]] = content.quantity }
+    inventory.families[codes[id]] = coded
   }
 
   inventory

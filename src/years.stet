@@ -1,7 +1,10 @@
 // Ranges of model years.
 
 // Four digits, so that "05" is refused rather than read as the year 5.
-pub type Year = Int where 1000 <= it <= 9999
+const first_year = 1000
+const last_year = 9999
+
+pub type Year = Int where first_year <= it <= last_year
 
 // Both ends are included.
 pub data Years { first: Year, last: Year } where first <= last
@@ -58,4 +61,21 @@ fn longest_even_start(whole: Years, ranges: [Years]) -> Years {
   }
 
   piece
+}
+
+// The years that `ranges` has and `removed` doesn't, in order, with consecutive years joined.
+pub fn difference(ranges: [Years], removed: [Years]) -> List<Years> {
+  left_out(left_out(ranges) + removed)
+}
+
+// The longest runs of years that no range has, in order.
+fn left_out(ranges: [Years]) -> List<Years> {
+  var runs = List<Years>(), next = first_year
+  for range in ranges.sorted_by(range => range.first) {
+    if next < range.first { runs.push(Years { first: next, last: range.first - 1 }) }
+    next = max(next, range.last + 1)
+  }
+
+  if next <= last_year { runs.push(Years { first: next, last: last_year }) }
+  runs
 }
