@@ -129,3 +129,73 @@ test "whatever fails, all the files are written or none" with scenarios {
 test "two runs at once act as if one ran after the other" with scenarios {
   with_book(() => check_concurrent("book out", "book out"))
 }
+
+// "out" has the results of a plain run, and then C is taken out of the book and N put first.
+fn with_corrected_book(scene: fn()) {
+  with_book(() => {
+    expect run_command("book out").exit_code == 0
+    write_file("book/parts.csv", "part,description\nN,\nK,\nA,\nB,\n")
+    write_file("book/fits.csv", "part,fit,vehicle,from,to\nA,fits,Hiace,,\nK,fits,Hiace,2008,\n")
+    write_file("book/replacements.csv", "part,relation,other,vehicle,from,to\nB,same as,A,,,\n")
+    scene()
+  })
+}
+
+test "--since saves the changes and the retired codes, and a plain run has neither" with scenarios {
+  with_corrected_book(() => {
+    changes = "Add N to F0004, 0 in stock\nDrop C from F0002, had 0\nRetire F0002\n"
+    stdout = "Parts:          4\nFamilies:       3\nOpening stock:  9\nQueries:        1\n"
+      + "Changes:        3\n{changes}"
+    expect run_command("book next --since out") == CommandResult { stdout }
+    expect read_file("next/changes.txt") == changes
+    expect read_file("next/retired.csv") == "family\nF0002\n"
+    expect read_file("out/changes.txt") is none and read_file("out/retired.csv") is none
+  })
+}
+
+test "earlier results that are missing or can't be read exit with 2, and write nothing"
+    with scenarios {
+  file = each(Export.all).layout().file_name
+  with_corrected_book(() => {
+    if file != "retired.csv" {
+      remove_file("out/{file}")
+      stderr = "partsbook: \"out/{file}\": no such file or folder\n"
+      expect run_command("book next --since out") == CommandResult { exit_code: 2, stderr }
+    }
+
+    write_file("out/{file}", [0xff])
+    result = run_command("book next --since out")
+    expect result.exit_code == 2 and result.stderr.contains("out/{file}")
+    expect read_file("next/families.csv") is none
+  })
+}
+
+test "earlier results with mistakes exit with 1, and write nothing" with scenarios {
+  with_corrected_book(() => {
+    write_file("out/retired.csv", "family\nF0001\n")
+    stderr = "retired.csv:2: F0001 is retired, but is still in families.csv\n"
+      + "partsbook: the earlier results have mistakes, so nothing was written\n"
+    expect run_command("book next --since out") == CommandResult { exit_code: 1, stderr }
+    expect read_file("next/families.csv") is none
+  })
+}
+
+test "the earlier results can't be saved over" with scenarios {
+  with_corrected_book(() => {
+    labels = read_file("out/families.csv")
+    expect run_command("book out --since out").exit_code == 3
+    expect read_file("out/families.csv") == labels and read_file("out/changes.txt") is none
+  })
+}
+
+test "whatever fails, --since writes all its files or none, and forgets no retired code"
+    with scenarios {
+  with_corrected_book(() => {
+    write_file("out/retired.csv", "family\nF0009\n")
+    check_all_or_nothing("book next --since out")
+  })
+}
+
+test "a run that goes on from one that's being saved sees all of it or none" with scenarios {
+  with_corrected_book(() => check_concurrent("book next --since out", "book last --since next"))
+}

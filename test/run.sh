@@ -30,6 +30,23 @@ expect_exit 0 "$PROGRAM" book/ empty/
 diff -r out empty
 expect_exit 3 "$PROGRAM" book out
 
+# A part that's put first gets a new code, and the others keep theirs.
+cp -r book corrected
+{ head -n 1 book/parts.csv; echo 'NEW-1,Rear shoes'; tail -n +2 book/parts.csv; } > corrected/parts.csv
+expect_exit 0 "$PROGRAM" corrected second --since out
+expect_text printed 'Changes:        1'
+expect_text second/changes.txt 'Add NEW-1 to F0011, 0 in stock'
+grep -v NEW-1 second/families.csv | diff out/families.csv -
+diff -r out empty
+
+expect_exit 0 "$PROGRAM" --since=second/ book third
+expect_text third/retired.csv F0011
+
+# A retired.csv that can't be read isn't taken for one that's missing.
+ln -s nowhere empty/retired.csv
+expect_exit 2 "$PROGRAM" book other --since empty
+expect_text errors retired.csv
+
 expect_exit 2 "$PROGRAM" missing other
 expect_text errors 'no such file or folder'
 
