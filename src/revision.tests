@@ -1,0 +1,224 @@
+// Whole corrections, as the owner gave them.
+import ./runs { run_since }
+import ./samples { Sample }
+import ./sheets
+
+const vehicles: List<Text> = ["Hiace,2005,2018", "Caravan,2001,2012"]
+
+// The rows of each earlier file, without its header.
+data Results {
+  families: List<Text>,
+  family_vehicles: List<Text>,
+  kit_contents: List<Text> = [],
+  opening_stock: List<Text>,
+  retired: List<Text> = [],
+}
+
+fn Results.files(self) -> Map<Text, Text> {
+  Map.of(Export.all, file => {
+    rows = match file {
+      :families => @families
+      :family_vehicles => @family_vehicles
+      :kit_contents => @kit_contents
+      :opening_stock => @opening_stock
+      :retired => @retired
+    }
+
+    (file.layout().file_name, "{file.header}\n{rows.join("\n")}")
+  })
+}
+
+test "a new part that's put first leaves the other codes alone" {
+  earlier = Results {
+    families: ["F0001,loose,PAD,", "F0001,loose,KP,", "F0002,loose,OIL 1,"],
+    family_vehicles: ["F0001,Hiace,2005,2018", "F0002,Hiace,2005,2018"],
+    opening_stock: ["F0001,PAD,2", "F0001,KP,10", "F0002,OIL 1,5"],
+  }
+
+  today = Sample {
+    vehicles,
+    parts: ["SHOE,Rear shoes", "oil 1,Oil filter", "PAD,", "KP,"],
+    fits: ["PAD,fits,Hiace,,", "OIL 1,fits,Hiace,,", "SHOE,fits,Hiace,,"],
+    replacements: ["KP,same as,PAD,,,"],
+    stock: ["PAD,2", "KP,10", "OIL 1,5", "SHOE,4"],
+  }
+
+  expect run_since(today, earlier.files()).summary() == """
+    Parts:          4
+    Families:       3
+    Opening stock:  21
+    Queries:        0
+    Changes:        1
+    Add SHOE to F0003, 4 in stock
+    """
+}
+
+test "a family that splits leaves its code with the most stock today" {
+  earlier = Results {
+    families: ["F0001,loose,PAD,", "F0001,loose,KP,", "F0002,loose,OIL 1,"],
+    family_vehicles: ["F0001,Hiace,2005,2018", "F0002,Hiace,2005,2018"],
+    opening_stock: ["F0001,PAD,2", "F0001,KP,10", "F0002,OIL 1,5"],
+  }
+
+  today = Sample {
+    vehicles,
+    parts: ["KP,", "PAD,", "OIL 1,"],
+    fits: ["PAD,fits,Hiace,,", "OIL 1,fits,Hiace,,"],
+    replacements: ["KP,replaces,PAD,,,"],
+    stock: ["PAD,14", "KP,9", "OIL 1,5"],
+  }
+
+  expect run_since(today, earlier.files()).summary() == """
+    Parts:          3
+    Families:       3
+    Opening stock:  28
+    Queries:        0
+    Changes:        3
+    Move KP from F0001 to F0003, 9 in stock
+    Recount KP from 10 to 9
+    Recount PAD from 2 to 14
+    """
+}
+
+test "families that merge retire a code, and a part that comes back doesn't revive one" {
+  earlier = Results {
+    families: ["F0001,loose,A,", "F0002,loose,B,", "F0003,loose,C,"],
+    family_vehicles: ["F0001,Hiace,2005,2018", "F0002,Hiace,2005,2018", "F0003,Hiace,2005,2018"],
+    opening_stock: ["F0001,A,2", "F0002,B,9", "F0003,C,1"],
+  }
+
+  today = Sample {
+    vehicles,
+    parts: ["A,", "B,"],
+    fits: ["A,fits,Hiace,,", "B,fits,Hiace,,"],
+    replacements: ["A,same as,B,,,"],
+    stock: ["A,2", "B,9"],
+  }
+
+  first = run_since(today, earlier.files())
+  expect first.summary() == """
+    Parts:          2
+    Families:       1
+    Opening stock:  11
+    Queries:        0
+    Changes:        4
+    Move A from F0001 to F0002, 2 in stock
+    Drop C from F0003, had 1
+    Retire F0001
+    Retire F0003
+    """
+
+  later = Sample {
+    vehicles,
+    parts: ["C,", "D,", "A,", "B,"],
+    fits: ["A,fits,Hiace,,", "B,fits,Hiace,,", "C,fits,Hiace,,", "D,fits,Hiace,,"],
+    replacements: ["A,same as,B,,,"],
+    stock: ["A,2", "B,9", "C,1"],
+  }
+
+  second = run_since(later, first.files())
+  expect second.summary() == """
+    Parts:          4
+    Families:       3
+    Opening stock:  12
+    Queries:        0
+    Changes:        2
+    Add C to F0004, 1 in stock
+    Add D to F0005, 0 in stock
+    """
+  expect second.files()["retired.csv"] == "family\nF0001\nF0003\n"
+  expect second.files()["families.csv"].lines()[1..]
+    == ["F0002,loose,A,", "F0002,loose,B,", "F0004,loose,C,", "F0005,loose,D,"]
+}
+
+test "a part that becomes a kit moves, and kept codes report their years and contents" {
+  earlier = Results {
+    families: ["F0001,loose,PUMP,", "F0002,loose,BELT,", "F0003,loose,SET,", "F0004,kit,KIT,"],
+    family_vehicles: [
+      "F0001,Hiace,2005,2018", "F0002,Hiace,2005,2018", "F0002,Caravan,2001,2004",
+      "F0003,Hiace,2005,2018", "F0004,Hiace,2005,2018",
+    ],
+    kit_contents: ["F0004,F0001,1", "F0004,F0002,1"],
+    opening_stock: ["F0001,PUMP,0", "F0002,BELT,0", "F0003,SET,6", "F0004,KIT,3"],
+  }
+
+  today = Sample {
+    vehicles,
+    parts: ["PUMP,", "BELT,", "SET,", "KIT,"],
+    fits: [
+      "PUMP,fits,Hiace,,",
+      "BELT,fits,Hiace,,",
+      "SET,fits,Hiace,,",
+      "KIT,fits,Hiace,,",
+      "PUMP,fits,Caravan,2010,2010",
+      "BELT,does not fit,Hiace,2005,2007",
+    ],
+    kits: ["SET,BELT,2", "KIT,PUMP,2", "KIT,SET,1"],
+    stock: ["SET,6", "KIT,3"],
+  }
+
+  expect run_since(today, earlier.files()).summary() == """
+    Parts:          4
+    Families:       4
+    Opening stock:  9
+    Queries:        0
+    Changes:        9
+    Move SET from F0003 to F0005, 6 in stock
+    Retire F0003
+    F0002 loses Caravan 2001-2004
+    F0002 loses Hiace 2005-2007
+    F0004 loses Hiace 2005-2007
+    F0001 gains Caravan 2010
+    F0004 holds 2 of F0001, not 1
+    F0004 holds 0 of F0002, not 1
+    F0004 holds 1 of F0005, not 0
+    """
+}
+
+test "with no stock, ties go by parts, then by code, then by a plain run's order" {
+  earlier = Results {
+    families: [
+      "F0007,loose,A,", "F0007,loose,B,", "F0007,loose,C,", "F9999,loose,D,", "F10000,loose,E,",
+      "F10001,loose,G,", "F10001,loose,J,",
+    ],
+    family_vehicles: [
+      "F0007,Hiace,2005,2018", "F9999,Hiace,2005,2018", "F10000,Hiace,2005,2018",
+      "F10001,Hiace,2005,2018",
+    ],
+    opening_stock: [
+      "F0007,A,0", "F0007,B,0", "F0007,C,0", "F9999,D,0", "F10000,E,0", "F10001,G,0", "F10001,J,0",
+    ],
+    retired: ["F10002"],
+  }
+
+  today = Sample {
+    vehicles,
+    parts: ["A,", "B,", "C,", "E,", "D,", "J,", "G,"],
+    fits: ["A,fits,Hiace,,", "D,fits,Hiace,,", "E,fits,Hiace,,", "G,fits,Hiace,,"],
+    replacements: ["B,replaces,A,,,", "C,same as,B,,,", "D,same as,E,,,", "J,replaces,G,,,"],
+  }
+
+  expect run_since(today, earlier.files()).summary() == """
+    Parts:          7
+    Families:       5
+    Opening stock:  0
+    Queries:        0
+    Changes:        4
+    Move A from F0007 to F10003, 0 in stock
+    Move E from F10000 to F9999, 0 in stock
+    Move G from F10001 to F10004, 0 in stock
+    Retire F10000
+    """
+}
+
+test "earlier results that list a part twice, in different cases, are refused" {
+  earlier = Results {
+    families: ["F0001,loose,PAD,", "F0001,loose,KP,", "F0002,loose,OIL 1,", "F0002,loose,kp,"],
+    family_vehicles: ["F0001,Hiace,2005,2018", "F0002,Hiace,2005,2018"],
+    opening_stock: ["F0001,PAD,2", "F0001,KP,10", "F0002,OIL 1,5"],
+  }
+
+  expect run_since(Sample {}, earlier.files()) fails sheets.Refusal {
+    mistakes: ["families.csv:5: part 'kp' is listed twice"],
+  }
+}
