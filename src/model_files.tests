@@ -3,10 +3,11 @@ import ./model { Answers, Model, Scope, Slot, all_parts, part_count }
 
 // A family is known by its position in `families`. `answers` has an entry for each slot.
 pub type Expected {
-  book: Model,
+  pub readonly book: Model,
   slots: List<Slot>,
   answers: List<Answers>,
   pub readonly families: List<List<Int>>,
+  pub codes: List<Int>,
 }
 
 pub fn Expected.of(take book: Model) -> Expected {
@@ -17,25 +18,27 @@ pub fn Expected.of(take book: Model) -> Expected {
     families.push_unique(all_parts().filter(other => book.are_family(part, other, answers)))
   }
 
-  Expected { book, slots, answers, families }
+  Expected { book, slots, answers, families, codes: List.filled_by(families.size, at => at + 1) }
 }
 
 pub fn Expected.files(self) -> Map<Text, Text> {
   var members = "family,kind,part,description\n", vehicles = "family,vehicle,from,to\n"
   var contents = "kit_family,content_family,quantity\n", stock = "family,part,count\n"
-  for family, parts in @families {
+  for family in @in_order() {
+    parts = @families[family]
     for part in parts {
       kind = if @book.is_kit(part) { "kit" } else { "loose" }
-      members.add("{code(family)},{kind},P{part},{model.description_of(part)}\n")
-      stock.add("{code(family)},P{part},{@book.count_of(part)}\n")
+      members.add("{@code(family)},{kind},P{part},{model.description_of(part)}\n")
+      stock.add("{@code(family)},P{part},{@book.count_of(part)}\n")
     }
 
     for run in @runs_where((can, _) => can[parts[0]][parts[0]]) {
-      vehicles.add("{code(family)},{run.cells()}\n")
+      vehicles.add("{@code(family)},{run.cells()}\n")
     }
 
-    for inner, quantity in @quantities_in(family) {
-      if quantity > 0 { contents.add("{code(family)},{code(inner)},{quantity}\n") }
+    for inner in @in_order() {
+      quantity = @quantities_in(family)[inner]
+      if quantity > 0 { contents.add("{@code(family)},{@code(inner)},{quantity}\n") }
     }
   }
 
@@ -58,10 +61,26 @@ pub fn Expected.summary(self) -> Text {
     """
 }
 
-fn code(family: Int) -> Text { "F000{family + 1}" }
+pub fn spelled(code: Int) -> Text { "F{"{code}".pad_start(4, '0')}" }
+
+fn Expected.code(self, family: Int) -> Text { spelled(@codes[family]) }
+
+pub fn Expected.in_order(self) -> List<Int> {
+  @codes.sorted().filter_map(code => @codes.find(code))
+}
+
+pub fn Expected.slots_of(self, family: Int) -> List<Slot> {
+  part = @families[family][0]
+  var fitted = List<Slot>()
+  for at, slot in @slots {
+    if @answers[at][part][part] { fitted.push(slot) }
+  }
+
+  fitted
+}
 
 // How many pieces of each family are in one of this family's kits.
-fn Expected.quantities_in(self, family: Int) -> List<Int> {
+pub fn Expected.quantities_in(self, family: Int) -> List<Int> {
   @families.map(inner => @book.amount_like(@families[family][0], inner[0], @answers))
 }
 
@@ -84,7 +103,7 @@ fn Expected.runs_where(self, passes: fn(Answers, Slot) -> Bool) -> List<Scope> {
   runs
 }
 
-fn label(runs: [Scope]) -> Text {
+pub fn label(runs: [Scope]) -> Text {
   runs
     .map(run => "V{run.vehicle} {run.from}{if run.to > run.from { "-{run.to}" } else { "" }}")
     .join(", ")
@@ -98,9 +117,9 @@ fn Expected.mechanics_list(self) -> Text {
 
     """
 
-  for needed in 0..@families.size {
+  for needed in @in_order() {
     var in_stock = "", out_of_stock = ""
-    for source in 0..@families.size {
+    for source in @in_order() {
       if source == needed { continue }
       advice = @advice_to_fit(source, needed) + @advice_to_open(source, needed)
       if @stock_of(source) > 0 { in_stock.add(advice) } else { out_of_stock.add(advice) }
@@ -142,7 +161,7 @@ fn Expected.advice_to_open(self, source: Int, needed: Int) -> Text {
 
 fn Expected.describe(self, family: Int) -> Text {
   parts = @families[family]
-  var text = "{code(family)}: {parts.map(part => "P{part}").join(" or ")}"
+  var text = "{@code(family)}: {parts.map(part => "P{part}").join(" or ")}"
   if @book.is_kit(parts[0]) { text = "kit {text}" }
   description = model.description_of(parts[0])
   if not description.is_empty() { text.add(" ({description})") }

@@ -1,4 +1,8 @@
-// Whole corrections, as the owner gave them.
+// Whole corrections: the owner's own, and then random ones that are compared with the model's.
+import random
+import ./model { Model, Note, part_count, random_model }
+import ./model_files { Expected, spelled }
+import ./model_shelves { Shelves }
 import ./runs { run_since }
 import ./samples { Sample }
 import ./sheets
@@ -221,4 +225,98 @@ test "earlier results that list a part twice, in different cases, are refused" {
   expect run_since(Sample {}, earlier.files()) fails sheets.Refusal {
     mistakes: ["families.csv:5: part 'kp' is listed twice"],
   }
+}
+
+// Leaves out some rows, and takes some from another book.
+fn corrected(given: Model, edit rng: random.Rng) -> Model {
+  other = random_model(u64(rng.below(1 << 40)))
+  links = given.links.filter(_ => rng.chance(0.7))
+    + other.links.filter(link => link.scope is none and rng.chance(0.3))
+  Model {
+    vehicles: given.vehicles,
+    notes: given.notes.map(note => {
+      if rng.chance(0.2) { Note { ..note, part: rng.below(part_count) } } else { note }
+    }),
+    links,
+    holdings: if rng.chance(0.3) { other.holdings } else { given.holdings },
+    stock: if rng.chance(0.5) { other.stock } else { given.stock },
+  }
+}
+
+// Corrects a book five times, going on each time from the last results. Returns all the changes.
+fn compare_with_model(seed: u64) -> List<Text> {
+  var rng = random.new(seed), given = random_model(seed), all_changes = List<Text>()
+  var shelves = Shelves { retired: [rng.between(9990, 9999)] }
+  var files = runs.shelved([], retired: [spelled(shelves.retired[0])])
+  for _ in 0..5 {
+    given = corrected(given, edit rng).without_clashes()
+    if not given.contradicted_lines().is_empty() { continue }
+
+    // The model's books all have the same parts, so one is renamed in the earlier results.
+    name = "P{rng.below(2 * part_count)}"
+    for edit part in shelves.parts {
+      if part.name == name { part.name = "Old" }
+    }
+
+    for file in files.keys() { files[file] = files[file].replace(",{name},", ",Old,") }
+
+    var today = Expected.of(given)
+    today.codes = shelves.codes_for(today)
+    next = shelves.after(today)
+    lines = shelves.changes_to(next)
+    var expected = today.files()
+    expected["retired.csv"] = "family\n{next.retired.map(code => "{spelled(code)}\n").join("")}"
+    expected["changes.txt"] = lines.map(line => "{line}\n").join("")
+
+    revised = run_since(given.sample(), files)
+    files = revised.files()
+    expect files == expected
+    expect "{revised.summary()}\n"
+      == "{today.summary()}\nChanges:        {lines.size}\n{expected["changes.txt"]}"
+    shelves = next
+    all_changes += lines
+  }
+
+  all_changes
+}
+
+test "run after run, the files agree with the model" (seed: u64) { _ = compare_with_model(seed) }
+
+test "the model's corrections include every kind of change" {
+  set_time_limit(120s)
+  lines = List.filled_by(500, seed => compare_with_model(u64(seed))).flat_map(found => found)
+  for word in ["Move", "Add", "Drop", "Recount", "Retire", "loses", "gains", "holds", "F10000"] {
+    expect lines.count(line => line.contains(word)) >= 100
+  }
+}
+
+test "going on from a plain run of the same book changes nothing" (seed: u64) {
+  sample = random_model(seed).without_clashes().sample()
+  var plain = runs.plain_files(sample) catch _ { return }
+  files = run_since(sample, plain).files()
+  plain["retired.csv"] = "family\n"
+  plain["changes.txt"] = ""
+  expect files == plain
+}
+
+test "damaged results are read or refused, with no panic" (
+  seed: u64,
+  file: Export,
+  position: u16,
+  inserted: Text,
+  removed: u8,
+) {
+  sample = random_model(seed).without_clashes().sample()
+  var files = runs.plain_files(sample) catch _ { return }
+  files["retired.csv"] = "family\nF0009\n"
+  name = file.layout().file_name
+  text = copy files[name]
+  at = Int(position) % text.size
+  files[name] = "{text[..at]}{inserted}{text[min(at + removed % 32, text.size)..]}"
+  revised = run_since(sample, files) catch refusal {
+    expect not refusal.mistakes.is_empty()
+    return
+  }
+
+  expect run_since(sample, revised.files()).files()["changes.txt"] == ""
 }
