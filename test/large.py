@@ -41,6 +41,25 @@ def remodel(name, part_count, **sheets):
     return len({row["family"] for row in stock})
 
 
+def revise(name, **sheets):
+    """Puts these rows first in a book that was remodeled, goes on from it, and returns the changes."""
+    for sheet, rows in sheets.items():
+        with open(f"{name}/{sheet}.csv") as file:
+            header, *rest = file.read().splitlines()
+        with open(f"{name}/{sheet}.csv", "w") as file:
+            file.write("\n".join([header, *rows, *rest]))
+
+    start = time.monotonic()
+    command = [os.environ["PROGRAM"], name, f"{name}-next", "--since", f"{name}-out"]
+    printed = subprocess.run(command, check=True, timeout=120, stdout=subprocess.PIPE, text=True)
+    print(f"{name}, revised: {time.monotonic() - start:.1f} s")
+
+    with open(f"{name}-next/changes.txt") as text:
+        changes = text.read().splitlines()
+    assert printed.stdout.splitlines()[4:] == [f"Changes:        {len(changes)}", *changes]
+    return changes
+
+
 def wide_book():
     """Each five parts are an original, its copy, two later numbers and a kit."""
     rng = random.Random(1)
@@ -59,12 +78,20 @@ def wide_book():
         ]
         kits.append(f"{kit},{later},2")
     assert remodel("wide", 100_000, fits=fits, replacements=replacements, kits=kits) == 80_000
+    changes = revise("wide", parts=["New,"], stock=[f"P{part},1" for part in range(100_000)])
+    recounts = [f"Recount P{part} from {part % 17} to {part % 17 + 1}" for part in range(100_000)]
+    assert changes == ["Add New to F80001, 0 in stock", *recounts]
 
 
 def lopsided_books():
     fits = ["P0,fits,V0,,"]
     copies = [f"P{part},same as,P0,,," for part in range(1, 50_000)]
     assert remodel("copies", 50_000, fits=fits, replacements=copies) == 1
+
+    # With no vehicle left, the family splits into 50,000 that all bore its code.
+    changes = revise("copies", fits=["P0,does not fit,V0,,"])
+    assert len(changes) == 50_000 and changes[-1] == "F0001 loses V0 1990-2027"
+    assert not any(line.startswith("Move P16 ") for line in changes)
 
     nested = [f"P{part},P{part + 1},1000" for part in range(49_999)]
     assert remodel("nested", 50_000, fits=fits, kits=nested) == 50_000
@@ -75,6 +102,8 @@ def lopsided_books():
     remodel("narrowed", 50_000, fits=narrower, replacements=borrowing, kits=nested[1:])
     years = [row["from"] for row in rows_of("narrowed", "family_vehicles.csv")]
     assert years == ["1990"] + ["2010"] * 49_999
+    changes = revise("narrowed", fits=["P49999,fits,V0,2000,"])
+    assert changes == [f"F{code:04} gains V0 2000-2009" for code in range(2, 50_001)]
 
     chain = [f"P{part + 1},replaces,P{part},,," for part in range(499)]
     assert remodel("chain", 500, fits=fits, replacements=chain) == 500
