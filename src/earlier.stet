@@ -2,7 +2,7 @@
 // their mistakes.
 import unicode
 import ./codes { Code, code_label }
-import ./inventory { Coded, Inventory, Stocked }
+import ./inventory { Coded, Inventory, Stocked, has_no_retired_in_use }
 import ./reading { years_in }
 import ./sheets { Layout, Mistake, Refusal, Row }
 
@@ -22,9 +22,12 @@ type Draft {
   part_lines: Map<Text, Int> = Map(),
   uncounted: Set<Text> = Set(),
 }
+  claim has_no_retired_in_use(@inventory)
 
 // A file that isn't in `texts` has no rows.
 pub fn read_earlier(texts: Map<Export, Text>) -> Inventory {
+  claim if succeeds { has_no_retired_in_use(result) }
+
   var draft = Draft {}
 
   // families.csv comes first, since one mistake there would be echoed by the other files.
@@ -35,8 +38,14 @@ pub fn read_earlier(texts: Map<Export, Text>) -> Inventory {
 }
 
 fn Draft.add_files(edit self, chosen: [Export], texts: Map<Export, Text>) {
+  proved require @inventory.retired.is_empty()
+  proved require not (chosen.has(:families) and chosen.has(:retired))
+  claim chosen.has(:retired) or @inventory.retired.is_empty()
+
   var mistakes = List<Text>()
   for file in chosen {
+    invariant chosen.has(:retired) or @inventory.retired.is_empty()
+
     text = texts.get(file) else continue
     mistakes += sheets.each_row(file.layout(), text, row => @add_row(file, row))
   }
@@ -45,6 +54,9 @@ fn Draft.add_files(edit self, chosen: [Export], texts: Map<Export, Text>) {
 }
 
 fn Draft.add_row(edit self, file: Export, row: Row) {
+  proved require file != :families or @inventory.retired.is_empty()
+  claim file == :retired or identical(@inventory.retired, old @inventory.retired)
+
   match file {
     :families => @add_part(row)
     :family_vehicles => @add_years(row)
@@ -55,6 +67,8 @@ fn Draft.add_row(edit self, file: Export, row: Row) {
 }
 
 fn Draft.add_part(edit self, row: Row) {
+  proved require @inventory.retired.is_empty()
+
   code = parse_code(row.filled_cell("family"))
   is_kit = match row.cell("kind").lower_ascii() {
     "loose" => false

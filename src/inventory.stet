@@ -13,6 +13,10 @@ pub data Inventory {
   retired: Set<Code> = Set(),
 }
 
+pub spec fn has_no_retired_in_use(inventory: Inventory) -> Bool {
+  every code in inventory.retired { not inventory.families.has(code) }
+}
+
 pub data Stocked { number: Text, code: Code, count: i128 }
 
 // The family that has a code.
@@ -31,6 +35,8 @@ pub fn Coded.add_years(edit self, vehicle: Str, years: Years) {
 
 // Today's inventory, as the files will give it, with its parts in the order of parts.csv.
 pub fn inventory_of(remodeled: Remodeled, codes: Codes, take retired: Set<Code>) -> Inventory {
+  claim identical(result.retired, old retired)
+
   (book, catalog) = (remodeled.book, remodeled.catalog)
   var inventory = Inventory { retired }
   for id: PartId, part in book.parts {

@@ -63,15 +63,31 @@ fn longest_even_start(whole: Years, ranges: [Years]) -> Years {
   piece
 }
 
+pub spec fn is_covered(ranges: [Years], year: Int) -> Bool {
+  any range in ranges { range.first <= year <= range.last }
+}
+
 // The years that `ranges` has and `removed` doesn't, in order, with consecutive years joined.
 pub fn difference(ranges: [Years], removed: [Years]) -> List<Years> {
+  claim every year: Year {
+    is_covered(result, year) == (is_covered(ranges, year) and not is_covered(removed, year))
+  }
+
   left_out(left_out(ranges) + removed)
 }
 
 // The longest runs of years that no range has, in order.
 fn left_out(ranges: [Years]) -> List<Years> {
+  claim every year: Year { is_covered(result, year) == not is_covered(ranges, year) }
+
+  ordered = ranges.sorted_by(range => range.first)
   var runs = List<Years>(), next = first_year
-  for range in ranges.sorted_by(range => range.first) {
+  for done, range in ordered {
+    invariant next >= first_year and every seen in ordered[..done] { seen.last < next }
+    invariant every year: Year {
+      is_covered(runs, year) == (year < next and not is_covered(ordered, year))
+    }
+
     if next < range.first { runs.push(Years { first: next, last: range.first - 1 }) }
     next = max(next, range.last + 1)
   }
