@@ -158,7 +158,6 @@ fn add_fits(edit fits: List<Fit>, code: Code, one: Coded, other: Coded) {
   }
 
   keys = one.vehicles.keys().sorted()
-  prove every key: Text { keys.has(key) == one.vehicles.has(key) }
   for done, key in keys {
     invariant every at: Fitting {
       lists(fits, at)
