@@ -47,8 +47,6 @@
   with. It clashes whatever the parts fit, even if one is a kit, and even if the `replaces` row has
   an opposite. In a book with one vehicle, naming it with all its years is no narrower than naming
   none.
-- Rows are compared for clashes in pairs. Several narrower `same as` rows may add up to all of a
-  `replaces` row, and that's neither refused nor queried.
 - A line break in a cell is an LF or a CR. A quote that's never closed is reported as just that.
 - Several stock rows for one part are added up. A part with none opens at 0. Counts are whole and
   not negative.
@@ -61,17 +59,19 @@
 - A part that fits no vehicle keeps its stock, in a family of its own.
 - A plain run numbers the families in the order of parts.csv, with each kit after all the loose
   parts and its own contents. So without `--since`, the codes can change when the book does.
-- With `--since`, an earlier code is paired with each family of its kind that has a part that bore
-  it. Pairs rank by the shared parts' stock today, then by their number, then by lowest code, then
-  by a plain run's order. Going down the ranking, the family takes the code if both are free.
-- The other families count on from the highest earlier code, live or retired, in a plain run's
-  order. A code that no family takes is retired for good, in retired.csv.
-- Whatever goes in order of family goes in order of code, by number.
-- changes.txt has eight runs of lines: Move, Add, Drop, Recount, Retire, loses, gains and holds. The
-  summary counts them, and they're printed after it.
+- With `--since`, new codes are given in a plain run's order. Whatever goes in order of family goes
+  in order of code, by number.
+- Move, Add and Recount go in the order of parts.csv, Drop in that of the earlier families.csv, and
+  Retire by code. The rest go by code, and then by vehicle name, whatever its case, and year, or by
+  the content's code. Consecutive years make one line.
+- Drop and loses spell names as the earlier results do, and the rest as today's book does. A new
+  description isn't a change. A renamed part is dropped and added, and a renamed vehicle is lost and
+  gained.
+- The earlier results' files are never changed, but the new folder may be put inside theirs.
 - Earlier results are read like the book's sheets, and whatever a run wrote is accepted. A file that
-  can't be read exits with 2, though retired.csv may be missing. A malformed cell, a part listed
-  twice, a code of both kinds or both live and retired, or files that disagree, exit with 1.
+  can't be read exits with 2, though retired.csv may be missing. A broken link isn't missing. A
+  malformed cell, a part listed twice, a code of both kinds or both live and retired, or files that
+  disagree, exit with 1.
 - A code is an F, in either case, and a number from 1 that's padded to just four digits. So F1 and
   F00001 are malformed. If the numbers ran out, at 2^63, the run would exit with 1.
 - Mistakes in the earlier results are reported after the book's, in rounds: families.csv, the other

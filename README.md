@@ -11,8 +11,11 @@ Build it with `stet build`, which writes tmp/main. Then give it a book and a new
     Opening stock:  99
     Queries:        4
 
-It exits with 1 if the book has mistakes, which it lists by file and line, with 2 for a wrong
-command or a sheet that can't be read, and with 3 if the results can't be saved.
+It exits with 1 if the book or the earlier results have mistakes, which it lists by file and line,
+with 2 for a wrong command or a file that can't be read, and with 3 if the results can't be saved.
+
+Once the shelves are labeled, always [go on from the last run](#correcting-the-book), since a plain
+run numbers the families afresh.
 
 ## The book
 A book is a folder of six CSV files in UTF-8, as in [example/](example). All six have to be there,
@@ -42,6 +45,9 @@ otherwise hide the rows between them.
 - A `same as` row and a `replaces` row about the same two parts are a mistake if they share a model
   year. The one exception is a `same as` row whose years all lie within the other's, and are fewer,
   as in "one way, except on the Caravan". A row with no vehicle covers every year of every vehicle.
+  This has a limit: rows are compared in pairs. So several exceptions may together cover all of a
+  `replaces` row, or one may cover every year that the parts fit. The parts can then share a family,
+  with no query.
 - A chain that leads back against a one-way row is a mistake, as when a copy is the `same as` both
   an old part and its replacement. Correct a row. Or if the swap does go both ways, add the opposite
   `replaces` row, with the same vehicle and years as the one that's reported.
@@ -61,6 +67,46 @@ An entry in the mechanic's list looks like this:
     Need F0001: 04465-26420 or KP-2642 (Front brake pads, Toyota), 16 in stock
       Fit F0003: 04465-26422 (Front brake pads, Toyota, latest), 6 in stock
         one way only: Hiace diesel 2008-2018, Hiace petrol 2005-2018
+
+## Correcting the book
+To keep the codes that are on the shelves, give the last results with `--since`. They're only read.
+Say that you copy the example to tmp/book, put NEW-1 first in parts.csv, and change KP-2642's
+`same as` row to `replaces`:
+
+    $ tmp/main tmp/book tmp/results-2 --since tmp/results
+    Parts:          12
+    Families:       12
+    Opening stock:  99
+    Queries:        5
+    Changes:        2
+    Move 04465-26420 from F0001 to F0012, 2 in stock
+    Add NEW-1 to F0011, 0 in stock
+
+After the next correction, go on from those results, and so on:
+
+    $ tmp/main tmp/book tmp/results-3 --since tmp/results-2
+
+Always give the results that the shelves are labeled by, and keep their files together. An older
+folder doesn't know of the codes that were given out since, and one without retired.csv is taken to
+have retired none.
+
+A code can go to a family of its kind, loose or kit, that has a part that bore it. When families
+split or merge, the match whose shared parts have the most stock today comes first, then the one
+with the most such parts, then the lowest code, and then a plain run's first family. The other
+families count on from the highest code so far, and a code that no family takes is retired for good.
+
+Two more files are saved. retired.csv lists every code retired so far, and changes.txt has the lines
+that are printed after the summary. They come in this order, and the last three are only about codes
+that were kept:
+
+    Move KP from F0001 to F0011, 14 in stock
+    Add NEW to F0012, 4 in stock
+    Drop OLD from F0002, had 3
+    Recount KP from 10 to 14
+    Retire F0002
+    F0003 loses Hiace 2005-2007
+    F0003 gains Caravan 2010
+    F0010 holds 2 of F0006, not 1
 
 ## What's proved, and what's tested
 These are proved of the whole job, from the book as it has been read to the answers that are then
@@ -84,8 +130,20 @@ laid out as files. The claims are on `remodel` in [src/remodel.stet](src/remodel
   same parts, unless it's a narrower exception to that row. It's proved in
   [src/clashes.stet](src/clashes.stet) that this check refuses no other book.
 
+These are proved of going on from an earlier run, from its results as they have been read. The
+claims are on `revise` in [src/revision.stet](src/revision.stet).
+- The families, and their vehicles, stock and substitutes, are a plain run's until they're laid out.
+- No two families share a code. An earlier code only goes to a family of its kind with a part that
+  last bore it, and never once retired. Any other code is higher than all the earlier ones.
+- A family only gets a new code if every code that it could have kept went to another family.
+- The retired codes are just the earlier run's, and the codes that no family took.
+- The changes have every difference between the earlier inventory and today's in a part's code or
+  count, or a kept code's vehicles or contents, and nothing untrue. Drawing up today's inventory
+  from the families is only tested.
+
 It's also proved that the command starts at most one save, of just the files of a book that it has
-accepted, and exits with 1 if the book is refused and with 3 if the save fails.
+accepted, and exits with 1 if the book or the earlier results are refused and with 3 if the save
+fails.
 
 One thing is checked on every run: the order in which a library numbers the loops that it finds. The
 rule about one-way rows rests on it. If it were wrong, the run would panic and write nothing.
@@ -100,11 +158,15 @@ The rest is only tested:
   and advice on kits. A kit may be offered for a part that it doesn't hold. Within the two limits
   above, it may also fit a year that a part in it doesn't. The proofs allow both, and the warning
   and the query are only tested.
+- Reading the earlier results, and refusing just those with mistakes. Which family wins a code, which
+  new code each of the others gets, and the changes' order and wording, with years joined on a line.
 - That the files are saved, that the folder appears whole or not at all, and that it overwrites
   nothing. This is tried under simulated crashes, disk failures and two runs at once.
 
 The whole text of all six files and the summary is compared with a slow, plain model's, on thousands
-of random books. Each has six parts, and two or three vehicles with their own years.
+of random books. Each has six parts, and two or three vehicles with their own years. So are all
+eight files, as such books are corrected five times over, each time going on from the last results.
 
-A made-up book of 100,000 parts takes about 2 seconds and 300 MB. The mechanic's list has an entry
-for each pair in a chain, so it grows with the square of a chain's length.
+A made-up book of 100,000 parts takes about 2 seconds and 300 MB, and about half a second more with
+`--since`. The mechanic's list has an entry for each pair in a chain, so it grows with the square of
+a chain's length.
