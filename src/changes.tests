@@ -86,3 +86,15 @@ test "a kept kit's contents are compared by code, and new or retired codes have 
     "F0003 holds 3 of F0005, not 0",
   ]
 }
+
+test "any name that a book may have is read back as the same name" (typed: Text) {
+  cell = `"` + typed.replace(`"`, `""`) + `"`
+  sample = Sample {
+    vehicles: ["{cell},2005,2015"],
+    parts: ["{cell},{cell}"],
+    fits: ["{cell},fits,{cell},,"],
+  }
+
+  earlier = plain_files(sample) catch _ { return }
+  expect changes_since(earlier, sample) == []
+}
