@@ -1,10 +1,10 @@
 # Notes
 
 ## Open questions
-- **Should earlier results be refused for damage that the ticket doesn't list?** Today they are where
-  the changes would otherwise be a guess: a kit's code with no row in kit_contents.csv, a loose code
-  with one, and two rows there for the same kit and content. No run writes those. A code that's
-  retired twice, and rows of years that overlap, can only mean one thing, and are accepted.
+- **Should earlier results be refused for damage that the ticket doesn't list?** Today they are
+  where the changes would otherwise be a guess: a kit's code with no row in kit_contents.csv, a
+  loose code with one, and two rows there for the same kit and content. No run writes those. A code
+  that's retired twice, and rows of years that overlap, can only mean one thing, and are accepted.
 
 ## Rules that must always hold
 1. Parts share a family only when each can replace every other on all the family's vehicles.

@@ -158,8 +158,9 @@ The rest is only tested:
   and advice on kits. A kit may be offered for a part that it doesn't hold. Within the two limits
   above, it may also fit a year that a part in it doesn't. The proofs allow both, and the warning
   and the query are only tested.
-- Reading the earlier results, and refusing just those with mistakes. Which family wins a code, which
-  new code each of the others gets, and the changes' order and wording, with years joined on a line.
+- Reading the earlier results, and refusing just those with mistakes.
+- Which family wins a code, which new code each of the others gets, and the changes' order and
+  wording, which includes joining consecutive years on one line.
 - That the files are saved, that the folder appears whole or not at all, and that it overwrites
   nothing. This is tried under simulated crashes, disk failures and two runs at once.
 

@@ -42,7 +42,7 @@ def remodel(name, part_count, **sheets):
 
 
 def revise(name, **sheets):
-    """Puts these rows first in a book that was remodeled, goes on from it, and returns the changes."""
+    """Puts these rows first in a remodeled book, goes on from it, and returns the changes."""
     for sheet, rows in sheets.items():
         with open(f"{name}/{sheet}.csv") as file:
             header, *rest = file.read().splitlines()

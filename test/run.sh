@@ -32,7 +32,7 @@ expect_exit 3 "$PROGRAM" book out
 
 # A part that's put first gets a new code, and the others keep theirs.
 cp -r book corrected
-{ head -n 1 book/parts.csv; echo 'NEW-1,Rear shoes'; tail -n +2 book/parts.csv; } > corrected/parts.csv
+awk 'NR == 2 { print "NEW-1,Rear shoes" } { print }' book/parts.csv > corrected/parts.csv
 expect_exit 0 "$PROGRAM" corrected second --since out
 expect_text printed 'Changes:        1'
 expect_text second/changes.txt 'Add NEW-1 to F0011, 0 in stock'
