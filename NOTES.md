@@ -1,10 +1,11 @@
 # Notes
 
 ## Open questions
-- **Should earlier results be refused for damage that the ticket doesn't list?** Today they are
-  where the changes would otherwise be a guess: a kit's code with no row in kit_contents.csv, a
-  loose code with one, and two rows there for the same kit and content. No run writes those. A code
-  that's retired twice, and rows of years that overlap, can only mean one thing, and are accepted.
+- **Which part does a number name when parts.csv has several that differ only in separators?** Say
+  that it lists AB-12 and AB1-2, which are still two parts. The ticket would have either number name
+  both, but a piece is counted once, under its own number (rule 3). So today a number that's
+  punctuated as in parts.csv names just that part, and such a book gives the results that it always
+  did. Any other spelling, such as AB12, is a mistake that lists the parts that it could be.
 
 ## Rules that must always hold
 1. Parts share a family only when each can replace every other on all the family's vehicles.
@@ -23,6 +24,8 @@
 11. The changes give every difference in a part's code or count, or a kept code's vehicles or
     contents, and nothing untrue.
 12. `--since` never alters which parts share a family, or their vehicles, stock or substitutes.
+13. The results spell each of today's parts as parts.csv does, however the other sheets type it.
+14. A number is never taken for a part from which it differs in anything but case and separators.
 
 ## Other rules
 - The book and the new system's files are both folders of CSV files, which README.md lays out.
@@ -37,7 +40,10 @@
   mechanic's list. It has a warning when two kits' contents differ, or when the kit's own rows have
   nothing from the loose part's family.
 - Part numbers and vehicle names match whatever their case, and runs of spaces count as one.
-  Punctuation counts, so 04465-26420 and 0446526420 are different parts.
+- Any white space, such as a tab or a no-break space, is a space, and so a separator. An en dash or
+  another lookalike of a separator isn't one.
+- A number with nothing but separators, such as `-`, isn't an empty cell. It names a part only if
+  parts.csv has such a number too.
 - A part or a vehicle that isn't listed, or is listed twice, is a mistake. So are an unknown column,
   a control character, a year outside its vehicle's, and a kit that's inside itself.
 - Mistakes are reported in rounds: vehicles and parts, the other sheets, kits inside themselves,
@@ -71,7 +77,9 @@
 - Earlier results are read like the book's sheets, and whatever a run wrote is accepted. A file that
   can't be read exits with 2, though retired.csv may be missing. A broken link isn't missing. A
   malformed cell, a part listed twice, a code of both kinds or both live and retired, or files that
-  disagree, exit with 1.
+  disagree, exit with 1. So do a kit's code with no row in kit_contents.csv, a loose code with one,
+  and two rows there for the same kit and content. A code that's retired twice, and rows of years
+  that overlap, are accepted.
 - A code is an F, in either case, and a number from 1 that's padded to just four digits. So F1 and
   F00001 are malformed. If the numbers ran out, at 2^63, the run would exit with 1.
 - Mistakes in the earlier results are reported after the book's, in rounds: families.csv, the other
