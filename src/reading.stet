@@ -9,11 +9,15 @@ import ./clashes
 import ./sheets { Mistake, Refusal, Row, Sheet }
 import ./years { Year, Years }
 
+// Every kind of space is a plain one by the time that a cell is read.
+const separators = ascii_set("-./ ")
+
 // The book so far, with its vehicles and parts by the keys of their names.
 type Draft {
   book: Book = Book {},
   vehicle_ids: Map<Text, VehicleId> = Map(),
   part_ids: Map<Text, PartId> = Map(),
+  parts_by_bare_key: Map<Text, List<PartId>> = Map(),
 }
   claim every _, part in @part_ids { Int(part) < @book.parts.size }
   claim is_cross_referenced(@book)
@@ -87,7 +91,9 @@ fn Draft.add_part(edit self, row: Row) {
   key = unicode.name_key(number)
   if @part_ids.has(key) { fail Mistake { message: "part '{number}' is listed twice" } }
   @book.parts.push(Part { number, description: row.cell("description") })
-  @part_ids[key] = PartId.at(@book.parts, @book.parts.size - 1)
+  id = PartId.at(@book.parts, @book.parts.size - 1)
+  @part_ids[key] = id
+  @parts_by_bare_key.get_or_insert(bare_key(number), []).push(id)
 }
 
 fn Draft.add_fit_note(edit self, row: Row) {
@@ -173,10 +179,20 @@ fn kit_inside_itself(read: Book, cycle: graph.Cycle) -> Text {
   Sheet.kits.remark(line, "a kit can't be inside itself: {numbers.join(" holds ")}")
 }
 
+// Two numbers have the same bare key if they differ only in case and separators.
+fn bare_key(number: Str) -> Text { unicode.name_key(number.split_in(separators).join("")) }
+
+// Punctuation only counts where it's all that tells two listed parts apart, as in AB-12 and AB1-2.
 fn Draft.part_in(self, row: Row, column: Str) -> PartId {
   number = row.filled_cell(column)
-  @part_ids.get(unicode.name_key(number))
+  if @part_ids.get(unicode.name_key(number)) is some(part) { return part }
+
+  candidates = @parts_by_bare_key.get(bare_key(number))
     else fail Mistake { message: "part '{number}' isn't in parts.csv" }
+  if candidates.size == 1 { return candidates[0] }
+
+  choices = candidates.map(part => "{@book.parts[part].number}").join(" or ")
+  fail Mistake { message: "part '{number}' could be {choices}, so type it as parts.csv does" }
 }
 
 // An empty year stands for the vehicle's first or last.

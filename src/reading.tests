@@ -93,3 +93,82 @@ test "a 'same as' row can't cancel a 'replaces' row" {
         + "An exception to that row must cover only some of its model years, and no others",
     ]
 }
+
+// The part that each stock row was taken for, as parts.csv spells it.
+fn counted_in(sample: Sample) -> List<Text> {
+  read = sample.book()
+  read.stock.map(row => "{read.parts[row.part].number}")
+}
+
+test "separators don't count, wherever they stand, in either number" {
+  spellings: List<Text> = ["KP-2642", "kp2642", "KP 2642", "KP/26.42", "-KP2642.", "k - p//26..4 2"]
+  listed = each(spellings)
+  expect counted_in(Sample { parts: ["A,", "{listed},"], stock: ["{each(spellings)},1"] })
+    == [listed]
+}
+
+test "any kind of space is a separator, and case doesn't count in any alphabet" {
+  typed = each("öl\t7", "ÖL\u{a0}7", "Öl\u{202f}7", "O\u{308}L.7")
+  expect counted_in(Sample { parts: ["OL-7,", "ÖL-7,"], stock: ["{typed},1"] }) == ["ÖL-7"]
+}
+
+test "leading zeros and other characters count, and the number is reported as it was typed" {
+  typed = each(
+    "446526420",
+    "004465-26420",
+    "04465-026420",
+    "KP_2642",
+    `KP\2642`,
+    "KP\u{2013}2642",
+    "kp-264",
+    "KP 2642/0",
+    "-",
+  )
+  expect mistakes_in(Sample {
+    parts: ["04465-26420,", "KP-2642,"],
+    stock: ["KP2642,3", "{typed},2"],
+  }) == ["stock.csv:3: part '{typed}' isn't in parts.csv"]
+}
+
+test "a number with nothing but separators names a part whose number is like that too" {
+  expect counted_in(Sample { parts: ["A,", "--,"], stock: ["--,1", "/,1"] }) == ["--", "--"]
+}
+
+test "another spelling doesn't let a part replace itself, or be in a kit twice or inside itself" {
+  parts: List<Text> = ["KP-2642,", "W 712/75,", "SK-1,"]
+  expect mistakes_in(Sample { parts, replacements: ["KP2642,replaces,KP-2642,,,"] })
+    == ["replacements.csv:2: a part can't replace itself"]
+  expect mistakes_in(Sample { parts, kits: ["SK1,W71275,1", "SK-1,W712/75,2"] })
+    == ["kits.csv:3: line 2 already puts this part in this kit"]
+  expect mistakes_in(Sample { parts, kits: ["SK1,sk.1,1"] })
+    == ["kits.csv:2: a kit can't be inside itself: SK-1 holds SK-1"]
+}
+
+test "parts that differ only in separators are each named by their own spelling" {
+  parts: List<Text> = ["AB-12,", "AB1-2,", "AB12,", "AB 12,"]
+  expect counted_in(Sample { parts, stock: ["ab1-2,1", "AB  12,1", "AB-12,1", "ab12,1"] })
+    == ["AB1-2", "AB 12", "AB-12", "AB12"]
+}
+
+test "a number that could be several parts is refused in every column, and not guessed" {
+  sample = Sample {
+    parts: ["AB-12,", "C,", "AB1-2,", "A-B12,"],
+    fits: ["ab12,fits,Hiace,,"],
+    kits: ["ab12,C,1", "C,ab12,1"],
+    replacements: ["ab12,replaces,C,,,", "C,replaces,ab12,,,"],
+    stock: ["ab12,1"],
+  }
+
+  places: List<Text> = [
+    "fits.csv:2", "kits.csv:2", "kits.csv:3", "replacements.csv:2", "replacements.csv:3",
+    "stock.csv:2",
+  ]
+  message = "part 'ab12' could be AB-12 or AB1-2 or A-B12, so type it as parts.csv does"
+  expect mistakes_in(sample) == places.map(place => "{place}: {message}")
+}
+
+test "punctuation counts in a vehicle's name" {
+  name = each("CaravanE25", "Caravan-E25")
+  expect mistakes_in(Sample { vehicles: ["Caravan E25,2001,2012"], fits: ["A,fits,{name},,"] })
+    == ["fits.csv:2: vehicle '{name}' isn't in vehicles.csv"]
+}
