@@ -74,6 +74,12 @@ test "a part has the same code in both of its files" {
   expect mistakes_in(texts) == ["opening_stock.csv:3: part 'B' is under F0001 in families.csv"]
 }
 
+test "punctuation counts in a part's number" {
+  var texts = sample_texts()
+  texts[:opening_stock] = texts[:opening_stock].replace("A,2", "A.,2")
+  expect mistakes_in(texts) == ["opening_stock.csv:2: part 'A.' isn't in families.csv"]
+}
+
 test "a kit has contents" {
   var texts = sample_texts()
   texts[:kit_contents] = Export.kit_contents.header

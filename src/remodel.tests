@@ -1,7 +1,9 @@
 // Compares the whole text of the files and the summary with the model's.
+import random
 import tasks
 import ./model { random_model }
 import ./model_files { Expected }
+import ./samples { Sample }
 
 // Each is a kind of case, which shows as these words in one of the files.
 const telltales: List<Text> = [
@@ -58,6 +60,63 @@ test "the model's books include every kind of case" {
 
   expect times_met.keys().sorted() == (telltales + other_cases).sorted()
   expect times_met.all((_, times) => times >= 5)
+}
+
+// Types each part's number afresh, in either case and with separators anywhere.
+fn retyped(rows: [Text], edit rng: random.Rng) -> List<Text> {
+  gaps: List<Text> = ["", "", "-", ".", "/", " ", " - ", "./"]
+  rows.map(row => {
+    cells = row.split(',').map(cell => {
+      digit = cell.strip_prefix("P") else return "{cell}"
+      around = List.filled_by(3, _ => "{gaps[rng.below(gaps.size)]}")
+      "{around[0]}{if rng.chance(0.5) { "P" } else { "p" }}{around[1]}{digit}{around[2]}"
+    })
+
+    cells.join(",")
+  })
+}
+
+// The files and the summary, or else the mistakes.
+fn outcome(sample: Sample) -> List<Text> {
+  remodeled = remodel(sample.texts()) catch refusal { return refusal.mistakes }
+  remodeled.files().values() + [remodeled.summary()]
+}
+
+test "however the rows type their numbers, the results or the mistakes are the same" (seed: u64) {
+  var rng = random.new(seed)
+  sample = random_model(seed).sample()
+  typed = Sample {
+    ..sample,
+    fits: retyped(sample.fits, edit rng),
+    replacements: retyped(sample.replacements, edit rng),
+    kits: retyped(sample.kits, edit rng),
+    stock: retyped(sample.stock, edit rng),
+  }
+
+  expect outcome(typed) == outcome(sample)
+}
+
+test "kits and their contents are spelled as in parts.csv, however the rows type them" {
+  sample = Sample {
+    parts: ["16100-39485,", "GWT-116A,", "13568-39016,", "TBK-2KD,", "CK.100,"],
+    fits: ["1610039485,fits,Hiace,,", "13568 39016,fits,Hiace,,", "tbk2kd,fits,Hiace,,"],
+    replacements: ["GWT116A,same as,16100 39485,,,", "CK100,same as,TBK/2KD,,,"],
+    kits: [
+      "TBK2KD,1610039485,1",
+      "TBK 2KD,1356839016,1",
+      "CK-100,gwt 116 a,1",
+      "ck100,13568.39016,1",
+    ],
+    stock: ["TBK2KD,3", "CK 100,2", "1356839016,1"],
+  }
+
+  files = remodel(sample.texts()).files()
+  expect files["opening_stock.csv"].lines()[1..] == [
+    "F0001,16100-39485,0", "F0001,GWT-116A,0", "F0002,13568-39016,1", "F0003,TBK-2KD,3",
+    "F0003,CK.100,2",
+  ]
+  expect files["kit_contents.csv"].lines()[1..] == ["F0003,F0001,1", "F0003,F0002,1"]
+  expect files["queries.txt"] == ""
 }
 
 test "a damaged sheet is read or refused, with no panic and no hang" (

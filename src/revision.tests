@@ -227,6 +227,68 @@ test "earlier results that list a part twice, in different cases, are refused" {
   }
 }
 
+fn counted_from_boxes() -> Sample {
+  Sample {
+    vehicles,
+    parts: ["04465-26420,", "KP-2642,", "W 712/75,"],
+    fits: ["04465-26420,fits,Hiace,,", "KP-2642,fits,Hiace,,", "W 712/75,fits,Hiace,,"],
+    stock: ["0446526420,2", "kp2642,10", "KP 2642,4", "W712.75,5"],
+  }
+}
+
+test "a number that's punctuated anew in the other sheets isn't a change" {
+  earlier = runs.plain_files(counted_from_boxes())
+  expect earlier["opening_stock.csv"].lines()[1..]
+    == ["F0001,04465-26420,2", "F0002,KP-2642,14", "F0003,W 712/75,5"]
+  expect earlier["queries.txt"] == ""
+
+  today = Sample {
+    vehicles,
+    parts: ["04465-26420,", "KP-2642,", "W 712/75,", "OF220,"],
+    fits: [
+      "04465 26420,fits,Hiace,,",
+      "kp.2642,fits,Hiace,,",
+      "w71275,fits,Hiace,,",
+      "W-712-75,does not fit,Hiace,,2007",
+      "OF-220,fits,Caravan,,",
+    ],
+    stock: ["04465-26420,2", "KP/26.42,10", "KP-2642,4", "-KP2642.,1", "W 712/75,5", "of - 220,24"],
+  }
+
+  expect run_since(today, earlier).summary() == """
+    Parts:          4
+    Families:       4
+    Opening stock:  46
+    Queries:        0
+    Changes:        3
+    Add OF220 to F0004, 24 in stock
+    Recount KP-2642 from 14 to 15
+    F0003 loses Hiace 2005-2007
+    """
+}
+
+test "a number that's punctuated anew in parts.csv is dropped and added" {
+  today = Sample { ..counted_from_boxes(), parts: ["04465-26420,", "KP-2642,", "W712-75,"] }
+  expect run_since(today, runs.plain_files(counted_from_boxes())).summary() == """
+    Parts:          3
+    Families:       3
+    Opening stock:  21
+    Queries:        0
+    Changes:        3
+    Add W712-75 to F0004, 5 in stock
+    Drop W 712/75 from F0003, had 5
+    Retire F0003
+    """
+}
+
+test "parts that differ only in separators keep their own codes and counts" {
+  sample = Sample { parts: ["AB-12,", "AB1-2,"], stock: ["ab-12,3", "ab1-2,4"] }
+  files =
+    run_since(Sample { ..sample, parts: ["AB1-2,", "AB-12,"] }, runs.plain_files(sample)).files()
+  expect files["opening_stock.csv"].lines()[1..] == ["F0001,AB-12,3", "F0002,AB1-2,4"]
+  expect files["changes.txt"] == ""
+}
+
 // Leaves out some rows, and takes some from another book.
 fn corrected(given: Model, edit rng: random.Rng) -> Model {
   other = random_model(u64(rng.below(1 << 40)))

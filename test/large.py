@@ -41,6 +41,22 @@ def remodel(name, part_count, **sheets):
     return len({row["family"] for row in stock})
 
 
+def retype(name):
+    """Punctuates every number in a remodeled book's rows, and checks that no result changes."""
+    os.mkdir(f"{name}-typed")
+    for sheet in HEADERS:
+        with open(f"{name}/{sheet}.csv") as file:
+            text = file.read()
+        with open(f"{name}-typed/{sheet}.csv", "w") as file:
+            file.write(text if sheet == "parts" else text.replace("P", "/p - ."))
+
+    start = time.monotonic()
+    command = [os.environ["PROGRAM"], f"{name}-typed", f"{name}-typed-out"]
+    subprocess.run(command, check=True, timeout=120)
+    print(f"{name}, retyped: {time.monotonic() - start:.1f} s")
+    subprocess.run(["diff", "-rq", f"{name}-out", f"{name}-typed-out"], check=True)
+
+
 def revise(name, **sheets):
     """Puts these rows first in a remodeled book, goes on from it, and returns the changes."""
     for sheet, rows in sheets.items():
@@ -78,6 +94,7 @@ def wide_book():
         ]
         kits.append(f"{kit},{later},2")
     assert remodel("wide", 100_000, fits=fits, replacements=replacements, kits=kits) == 80_000
+    retype("wide")
     changes = revise("wide", parts=["New,"], stock=[f"P{part},1" for part in range(100_000)])
     recounts = [f"Recount P{part} from {part % 17} to {part % 17 + 1}" for part in range(100_000)]
     assert changes == ["Add New to F80001, 0 in stock", *recounts]

@@ -30,6 +30,12 @@ expect_exit 0 "$PROGRAM" book/ empty/
 diff -r out empty
 expect_exit 3 "$PROGRAM" book out
 
+# Stock that's typed without its hyphens gives the same results.
+cp -r book boxes
+tr -d - < book/stock.csv > boxes/stock.csv
+expect_exit 0 "$PROGRAM" boxes counted
+diff -r out counted
+
 # A part that's put first gets a new code, and the others keep theirs.
 cp -r book corrected
 awk 'NR == 2 { print "NEW-1,Rear shoes" } { print }' book/parts.csv > corrected/parts.csv
