@@ -20,9 +20,14 @@ type Draft {
   parts_by_bare_key: Map<Text, List<PartId>> = Map(),
 }
   claim every _, part in @part_ids { Int(part) < @book.parts.size }
+  claim is_indexed_by_name(@book, @part_ids)
+  claim is_indexed_by_bare_key(@book, @parts_by_bare_key)
   claim is_cross_referenced(@book)
   claim only_kits_replace_kits(@book)
   claim replaces_on_listed_years(@book)
+
+  // A key with several entries really does match more than one part.
+  claim every _, parts in @parts_by_bare_key { parts.size < 2 or parts[0] != parts[1] }
 
 pub fn read_book(texts: Map<Sheet, Text>) -> Book {
   claim if succeeds {
@@ -182,8 +187,50 @@ fn kit_inside_itself(read: Book, cycle: graph.Cycle) -> Text {
 // Two numbers have the same bare key if they differ only in case and separators.
 fn bare_key(number: Str) -> Text { unicode.name_key(number.split_in(separators).join("")) }
 
+spec fn has_name_key(read: Book, part: PartId, key: Str) -> Bool {
+  read.parts.get(Int(part)) is some(listed) and unicode.name_key(listed.number) == key
+}
+
+spec fn has_bare_key(read: Book, part: PartId, key: Str) -> Bool {
+  read.parts.get(Int(part)) is some(listed) and bare_key(listed.number) == key
+}
+
+spec fn is_only_match(read: Book, part: PartId, key: Str) -> Bool {
+  has_bare_key(read, part, key)
+    and every other: PartId { other == part or not has_bare_key(read, other, key) }
+}
+
+spec fn is_indexed_by_name(read: Book, index: Map<Text, PartId>) -> Bool {
+  every key: Text, part: PartId { (index.get(key) == part) == has_name_key(read, part, key) }
+}
+
+spec fn is_indexed_by_bare_key(read: Book, index: Map<Text, List<PartId>>) -> Bool {
+  every key: Text, part: PartId {
+    (index.get(key) is some(parts) and parts.has(part)) == has_bare_key(read, part, key)
+  }
+}
+
 // Punctuation only counts where it's all that tells two listed parts apart, as in AB-12 and AB1-2.
 fn Draft.part_in(self, row: Row, column: Str) -> PartId {
+  spec name = unicode.name_key(row.cell(column))
+  spec bare = bare_key(row.cell(column))
+  spec is_filled = not row.cell(column).is_empty()
+
+  // A number is never taken for a part that differs in more than case and separators, and a part is
+  // never guessed from among several.
+  claim if succeeds {
+    has_name_key(@book, result, name) or is_only_match(@book, result, bare)
+  }
+
+  // A number with either kind of match is never refused, and parts.csv's own punctuation wins.
+  claim every part: PartId {
+    if is_filled and has_name_key(@book, part, name) { succeeds and result == part }
+  }
+
+  claim every part: PartId {
+    if is_filled and is_only_match(@book, part, bare) { succeeds }
+  }
+
   number = row.filled_cell(column)
   if @part_ids.get(unicode.name_key(number)) is some(part) { return part }
 

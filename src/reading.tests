@@ -130,6 +130,19 @@ test "leading zeros and other characters count, and the number is reported as it
   }) == ["stock.csv:3: part '{typed}' isn't in parts.csv"]
 }
 
+test "of all the printable ASCII characters, just four are separators" {
+  var ignored = ""
+  for code in 32..127 {
+    character = "{Char(u8(code))}"
+    cell = "A{character}1".replace(`"`, `""`)
+    if mistakes_in(Sample { parts: ["A1,"], stock: ["\"{cell}\",1"] }).is_empty() {
+      ignored.add(character)
+    }
+  }
+
+  expect ignored == " -./"
+}
+
 test "a number with nothing but separators names a part whose number is like that too" {
   expect counted_in(Sample { parts: ["A,", "--,"], stock: ["--,1", "/,1"] }) == ["--", "--"]
 }
