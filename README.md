@@ -52,6 +52,20 @@ otherwise hide the rows between them.
   an old part and its replacement. Correct a row. Or if the swap does go both ways, add the opposite
   `replaces` row, with the same vehicle and years as the one that's reported.
 
+### How numbers are matched
+In fits.csv, replacements.csv, kits.csv and stock.csv, type a part's or a kit's number however the
+box prints it. It names a part in parts.csv if the two are the same apart from their case and their
+separators, which are the hyphen (`-`), the dot, the slash (`/`) and spaces. So `kp2642`, `KP 2642`
+and `KP/26.42` all name KP-2642, and their stock rows add up. The results spell it as parts.csv does.
+
+Every other character counts, and so do leading zeros: `KP_2642` isn't KP-2642, and `446526420`
+isn't 04465-26420. A number that names no part is a mistake.
+
+Punctuation does count in vehicle names, and in parts.csv itself:
+- If parts.csv lists both AB-12 and AB1-2, they're two parts, and each has to be punctuated as it is
+  there. `AB12` could be either, so it's a mistake.
+- If you punctuate a number anew in parts.csv, `--since` reports one part dropped and another added.
+
 ## The results
 | File | Has |
 |-|-|
@@ -130,6 +144,13 @@ laid out as files. The claims are on `remodel` in [src/remodel.stet](src/remodel
   same parts, unless it's a narrower exception to that row. It's proved in
   [src/clashes.stet](src/clashes.stet) that this check refuses no other book.
 
+These are proved of looking up the number in one cell. The claims are on `Draft.part_in` in
+[src/reading.stet](src/reading.stet). They compare numbers with case and separators left out, and
+leaving those out is only tested.
+- A number is never taken for a part from which it differs in anything else.
+- One that's punctuated as in parts.csv names that part. Any other is accepted just when it matches
+  exactly one part.
+
 These are proved of going on from an earlier run, from its results as they have been read. The
 claims are on `revise` in [src/revision.stet](src/revision.stet).
 - The families, and their vehicles, stock and substitutes, are a plain run's until they're laid out.
@@ -149,8 +170,10 @@ One thing is checked on every run: the order in which a library numbers the loop
 rule about one-way rows rests on it. If it were wrong, the run would panic and write nothing.
 
 The rest is only tested:
-- Reading the sheets' text into a book, which includes refusing a line break in a cell, and laying
-  the answers and the mistakes out as text.
+- The rest of reading the sheets' text into a book, which includes refusing a line break in a cell,
+  and laying the answers and the mistakes out as text.
+- That a row means the same however its numbers are typed, and that the results spell them as
+  parts.csv does.
 - That a good book is accepted, and that a run ends without a panic.
 - That parts which could share a family do, and that "one way only" is never said of a swap that
   works both ways.
