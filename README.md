@@ -123,9 +123,12 @@ that were kept:
     F0010 holds 2 of F0006, not 1
 
 ## What's proved, and what's tested
-These are proved of the whole job, from the book as it has been read to the answers that are then
-laid out as files. The claims are on `remodel` in [src/remodel.stet](src/remodel.stet), and
-[src/meaning.stet](src/meaning.stet) defines "fits" and "can replace" from the book's rows.
+The proofs are about working out the answers. Reading the files, and writing the answers out as text,
+are only tested, except where this says otherwise.
+
+These are proved of the families and the substitutions. The claims are on `remodel` in
+[src/remodel.stet](src/remodel.stet), and [src/meaning.stet](src/meaning.stet) defines "fits" and
+"can replace" from the book's rows.
 - A family has just the model years that the records support for each of its parts. No part gains
   one or loses one.
 - On each of those years, every part in the family can replace every other.
@@ -135,52 +138,57 @@ laid out as files. The claims are on `remodel` in [src/remodel.stet](src/remodel
   the family lists.
 - One family is offered for another on just the years where a chain allows it, and then any part of
   the one can replace any of the other. It's marked "either way" only if a chain leads back too.
-- No family and no substitution turns a one-way row around, goes against a `does not fit` row, or
-  gives a loose part for a kit. A `replaces` row only counts as one way where no row says the
-  reverse.
-- No family and no substitution has a kit with no `fits` rows on a model year that the `fits` rows
-  of something inside it leave out.
+- No family and no substitution goes against a `does not fit` row, or gives a loose part for a kit.
+- No family and no substitution turns a one-way row around. A `replaces` row is one way on the years
+  where no row says the reverse. **This isn't proved for a row in which a loose part replaces a
+  kit,** and today it can fail there: if other rows lead back, the old kit is offered for the part
+  that replaced it. [REVIEWS.md](REVIEWS.md) has an example.
+- A kit with no `fits` rows never gets a model year that the `fits` rows of something inside it
+  leave out.
 - An accepted book has no `same as` row that shares a model year with a `replaces` row about the
   same parts, unless it's a narrower exception to that row. It's proved in
   [src/clashes.stet](src/clashes.stet) that this check refuses no other book.
 
-These are proved of looking up the number in one cell. The claims are on `Draft.part_in` in
-[src/reading.stet](src/reading.stet). They compare numbers with case and separators left out, and
-leaving those out is only tested.
-- A number is never taken for a part from which it differs in anything else.
+These are proved of looking up a part's number. The claims are on `Draft.part_in` in
+[src/reading.stet](src/reading.stet).
+- A number is only taken for a part that it matches. That matching ignores case and separators, and
+  nothing else, is only tested.
 - One that's punctuated as in parts.csv names that part. Any other is accepted just when it matches
   exactly one part.
 
-These are proved of going on from an earlier run, from its results as they have been read. The
-claims are on `revise` in [src/revision.stet](src/revision.stet).
-- The families, and their vehicles, stock and substitutes, are a plain run's until they're laid out.
+These are proved of going on from an earlier run. The claims are on `revise` in
+[src/revision.stet](src/revision.stet). They cover only the codes in the results that you give, so a
+retired code can be used again if retired.csv is missing or has lost rows.
+- The families, and their vehicles, stock and substitutes, are the same as in a plain run.
 - No two families share a code. An earlier code only goes to a family of its kind with a part that
   last bore it, and never once retired. Any other code is higher than all the earlier ones.
 - A family only gets a new code if every code that it could have kept went to another family.
 - The retired codes are just the earlier run's, and the codes that no family took.
-- The changes have every difference between the earlier inventory and today's in a part's code or
-  count, or a kept code's vehicles or contents, and nothing untrue. Drawing up today's inventory
-  from the families is only tested.
+- The changes give every difference in a part's code or count, or a kept code's vehicles or
+  contents, and nothing untrue. Comparing the two runs is proved. Collecting today's codes, counts,
+  vehicles and contents for that comparison is only tested.
 
 It's also proved that the command starts at most one save, of just the files of a book that it has
 accepted, and exits with 1 if the book or the earlier results are refused and with 3 if the save
 fails.
 
-One thing is checked on every run: the order in which a library numbers the loops that it finds. The
-rule about one-way rows rests on it. If it were wrong, the run would panic and write nothing.
+The rule about one-way rows relies on a library that finds loops. Its answer is checked on every
+run, and if the check failed, the run would panic and write nothing.
 
 The rest is only tested:
 - The rest of reading the sheets' text into a book, which includes refusing a line break in a cell,
   and laying the answers and the mistakes out as text.
 - That a row means the same however its numbers are typed, and that the results spell them as
   parts.csv does.
+- That the command reads the folders that you name, and goes on from the earlier run whenever you
+  give `--since`.
 - That a good book is accepted, and that a run ends without a panic.
 - That parts which could share a family do, and that "one way only" is never said of a swap that
   works both ways.
 - The families' numbers, the queries, the summary, and the mechanic's list's order, stock figures
-  and advice on kits. A kit may be offered for a part that it doesn't hold. Within the two limits
-  above, it may also fit a year that a part in it doesn't. The proofs allow both, and the warning
-  and the query are only tested.
+  and advice on kits.
+- The warning when a kit is offered for a part that it doesn't hold, and the query when a kit fits a
+  year that a part in it doesn't. [The book](#the-book) says when that can happen.
 - Reading the earlier results, and refusing just those with mistakes.
 - Which family wins a code, which new code each of the others gets, and the changes' order and
   wording, which includes joining consecutive years on one line.
