@@ -27,6 +27,97 @@ test "it's no loop if a row returns the replacement, or the rows are for differe
   expect loops_in(["B,replaces,A,,,", "C,same as,A,Hiace,,2009", "C,same as,B,Hiace,2010,"]) == []
 }
 
+fn mistakes_in(sample: Sample) -> List<Text> {
+  _ = remodel.remodel(sample.texts()) catch refusal { return refusal.mistakes }
+  []
+}
+
+test "a copy of both an old kit and the loose part that replaces it is refused" {
+  sample = Sample {
+    vehicles: ["Hiace,2005,2018"],
+    parts: ["OLD,", "NEW,", "COPY,", "SEAL,"],
+    fits: ["COPY,fits,Hiace,,"],
+    replacements: ["NEW,replaces,OLD,,,", "COPY,same as,OLD,,,", "COPY,same as,NEW,,,"],
+    kits: ["OLD,SEAL,1", "OLD,COPY,1"],
+  }
+
+  expect mistakes_in(each(sample, Sample { ..sample, kits: [] })) == [
+    "replacements.csv:2: NEW replaces OLD one way only, but on Hiace 2005-2018 other rows lead "
+      + "back: OLD replaces COPY (line 3) and COPY replaces NEW (line 4)",
+  ]
+}
+
+test "an old kit can't be the same as its successor, though a loose part comes between them" {
+  sample = Sample {
+    vehicles: ["Hiace,2005,2018"],
+    parts: ["OLD,", "MID,", "NEW,", "SEAL,"],
+    fits: ["OLD,fits,Hiace,,", "MID,fits,Hiace,,"],
+    replacements: ["MID,replaces,OLD,,,", "NEW,replaces,MID,,,", "OLD,same as,NEW,,,"],
+    kits: ["OLD,SEAL,1", "NEW,SEAL,1"],
+  }
+
+  expect mistakes_in(each(sample, Sample { ..sample, kits: [] })) == [
+    "replacements.csv:2: MID replaces OLD one way only, but on Hiace 2005-2018 other rows lead "
+      + "back: OLD replaces NEW (line 4) and NEW replaces MID (line 3)",
+  ]
+}
+
+test "a chain leads back through a loose part that replaces a kit" {
+  parts: List<Text> = ["KIT1", "A", "KIT2", "B", "SEAL"]
+  sample = Sample {
+    vehicles: ["Hiace,2005,2018"],
+    parts: parts.map(part => "{part},"),
+    fits: parts.map(part => "{part},fits,Hiace,,"),
+    replacements: [
+      "A,replaces,KIT1,,,", "KIT2,replaces,A,,,", "B,replaces,KIT2,,,", "KIT1,same as,B,,,",
+    ],
+    kits: ["KIT1,SEAL,1", "KIT2,SEAL,2"],
+  }
+
+  expect mistakes_in(each(sample, Sample { ..sample, kits: [] })) == [
+    "replacements.csv:2: A replaces KIT1 one way only, but on Hiace 2005-2018 other rows lead "
+      + "back: KIT1 replaces B (line 5) and B replaces KIT2 (line 4) and KIT2 replaces A (line 3)",
+  ]
+}
+
+test "a loose part's row for a kit makes a loop on just the years where it's one way, and all fit" {
+  var sample = Sample {
+    fits: ["C,fits,Hiace,,"],
+    replacements: ["B,replaces,A,Hiace,2008,2010", "C,same as,A,,,", "C,same as,B,,,"],
+    kits: ["A,D,1"],
+  }
+
+  opening = "replacements.csv:2: B replaces A one way only, but on Hiace"
+  chain = "other rows lead back: A replaces C (line 3) and C replaces B (line 4)"
+  expect mistakes_in(sample) == ["{opening} 2008-2010 {chain}"]
+  sample.replacements.push("A,{each("replaces", "same as")},B,Hiace,2008,2009")
+  expect mistakes_in(sample) == ["{opening} 2010 {chain}"]
+  sample.fits.push("{each("A", "B", "C")},does not fit,Hiace,2010,2010")
+  expect mistakes_in(sample) == []
+}
+
+test "a kit may be the same as an old pump and its replacement, and an opposite row mends a loop" {
+  sample = Sample {
+    vehicles: ["Hiace,2005,2018"],
+    parts: ["PUMP1,", "PUMP2,", "KIT,", "OLD,", "NEW,", "COPY,"],
+    fits: ["PUMP1,fits,Hiace,,", "COPY,fits,Hiace,,"],
+    replacements: [
+      "PUMP2,replaces,PUMP1,,,",
+      "KIT,same as,PUMP1,,,",
+      "KIT,same as,PUMP2,,,",
+      "NEW,replaces,OLD,,,",
+      "OLD,replaces,NEW,,,",
+      "COPY,same as,OLD,,,",
+      "COPY,same as,NEW,,,",
+    ],
+    kits: ["KIT,PUMP2,1", "OLD,COPY,1"],
+    stock: ["KIT,2", "OLD,3"],
+  }
+
+  expect remodel.remodel(sample.texts()).summary()
+    == "Parts:          6\nFamilies:       5\nOpening stock:  5\nQueries:        4"
+}
+
 // Follows README.md's advice for each loop that's reported, and returns how many rows that added.
 fn mend_loops(edit given: Model) -> Int {
   _ = remodel.remodel(given.sample().texts()) catch refusal {
