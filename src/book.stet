@@ -122,7 +122,16 @@ pub fn Substitute.holds_on(self, at: ModelYear) -> Bool {
   span.vehicle == at.vehicle and span.years.has(at.year)
 }
 
-// Whether a single row says that `part` can stand in for `needed`.
+// A row of replacements.csv gives `part` for `needed`, even if that's a loose part for a kit.
+pub spec fn is_written(book: Book, part: PartId, needed: PartId, at: ModelYear) -> Bool {
+  any row in book.replacements { row.gives(part, needed) and covers(row.only_on, at) }
+}
+
+spec fn Replacement.gives(self, part: PartId, needed: PartId) -> Bool {
+  (@part == part and @other == needed) or (@is_mutual and @part == needed and @other == part)
+}
+
+// Whether a single row, which wasn't set aside, says that `part` can stand in for `needed`.
 pub spec fn is_recorded(book: Book, part: PartId, needed: PartId, at: ModelYear) -> Bool {
   listed = book.parts.get(Int(needed)) else return false
   any row in listed.substitutes { row.part == part and covers(row.only_on, at) }

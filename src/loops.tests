@@ -1,4 +1,4 @@
-import ./model { Link, Model, random_model }
+import ./model { Link, Model, Note, random_model }
 import ./remodel
 import ./samples { Sample }
 
@@ -116,6 +116,38 @@ test "a kit may be the same as an old pump and its replacement, and an opposite 
 
   expect remodel.remodel(sample.texts()).summary()
     == "Parts:          6\nFamilies:       5\nOpening stock:  5\nQueries:        4"
+}
+
+// Every part fits every year, so kits narrow nothing, and none swaps both ways with a loose part.
+fn with_one_way_kits(given: Model) -> Model {
+  notes = model.all_parts().flat_map(part => {
+    given.vehicles.map(scope => Note { part, fits: true, scope })
+  })
+
+  var links = List<Link>()
+  for link in given.links {
+    if given.is_kit(link.part) == given.is_kit(link.other) {
+      links.push(link)
+    } else if not links.any(earlier => earlier.directions().has((link.other, link.part))) {
+      links.push(Link { ..link, is_mutual: false })
+    }
+  }
+
+  Model { ..given, notes, links }
+}
+
+test "one-way rows make the same loops whichever of their parts are kits" {
+  set_time_limit(120s)
+  var refused = 0
+  for seed in 0..2000 {
+    sample = with_one_way_kits(random_model(u64(seed)).without_clashes()).sample()
+    if sample.kits.is_empty() { continue }
+    is_accepted = mistakes_in(sample).is_empty()
+    expect is_accepted == mistakes_in(Sample { ..sample, kits: [] }).is_empty()
+    if not is_accepted { refused += 1 }
+  }
+
+  expect refused >= 100
 }
 
 // Follows README.md's advice for each loop that's reported, and returns how many rows that added.

@@ -4,6 +4,7 @@ part proofs/meaning
 
 import ./book {
   Book, FitNote, ModelYear, PartId, has_any_fit_row, holds, is_cross_referenced, is_recorded,
+  is_written,
 }
 
 // The length of a chain of rows, which has no limit.
@@ -111,7 +112,8 @@ pub spec fn have_same_rows(book: Book, a: ModelYear, b: ModelYear) -> Bool {
   }
 }
 
-// A row says that `newer` replaces `older`, and none says the reverse.
+// A row says that `newer` replaces `older`, and none says the reverse. This goes by the rows as
+// they were written, since one that isn't followed still mustn't be turned around.
 pub spec fn is_one_way(book: Book, newer: PartId, older: PartId, at: ModelYear) -> Bool {
-  is_recorded(book, newer, older, at) and not is_recorded(book, older, newer, at)
+  is_written(book, newer, older, at) and not is_written(book, older, newer, at)
 }

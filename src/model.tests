@@ -136,9 +136,17 @@ pub fn Link.directions(self) -> List<(Int, Int)> {
 
 pub fn Link.holds_on(self, slot: Slot) -> Bool { @scope.map(scope => scope.has(slot)) else true }
 
+fn Model.is_written(self, a: Int, b: Int, slot: Slot) -> Bool {
+  @links.any(link => link.holds_on(slot) and link.directions().has((a, b)))
+}
+
+fn Model.is_one_way(self, a: Int, b: Int, slot: Slot) -> Bool {
+  @is_written(a, b, slot) and not @is_written(b, a, slot)
+}
+
 fn Model.row_says(self, a: Int, b: Int, slot: Slot) -> Bool {
   if @is_kit(b) and not @is_kit(a) { return false }
-  @links.any(link => link.holds_on(slot) and link.directions().has((a, b)))
+  @is_written(a, b, slot)
 }
 
 pub fn Model.is_barred(self, part: Int, slot: Slot) -> Bool {
@@ -165,8 +173,13 @@ pub fn Model.answers(self, slot: Slot) -> Answers {
     }
   }
 
-  var can =
-    parts.map(a => parts.map(b => fits[a] and fits[b] and (a == b or @row_says(a, b, slot))))
+  chains(fits, (a, b) => @row_says(a, b, slot))
+}
+
+// Which parts lead to which, by any number of steps between parts that fit.
+fn chains(fits: [Bool], is_step: fn(Int, Int) -> Bool) -> Answers {
+  parts = all_parts()
+  var can = parts.map(a => parts.map(b => fits[a] and fits[b] and (a == b or is_step(a, b))))
   for via in parts {
     for a in parts {
       for b in parts { can[a][b] = can[a][b] or (can[a][via] and can[via][b]) }
@@ -197,16 +210,17 @@ pub fn Model.without_clashes(self) -> Model {
   Model { ..self, links: @links.filter(link => not @is_clashing(link)) }
 }
 
-// The lines of the one-way rows that a chain leads back against.
+// The lines of the one-way rows that a chain leads back against. Here a chain may give a loose part
+// for a kit, but only by a one-way row.
 pub fn Model.contradicted_lines(self) -> Set<Int> {
   var lines = Set<Int>()
   for slot in @slots() {
     can = @answers(slot)
+    fits = all_parts().map(part => can[part][part])
+    leads = chains(fits, (a, b) => @row_says(a, b, slot) or @is_one_way(a, b, slot))
     for at, link in @links {
-      for (a, b) in link.directions() {
-        is_one_way = link.holds_on(slot) and @row_says(a, b, slot) and not @row_says(b, a, slot)
-        if is_one_way and can[b][a] { lines.add(at + 2) }
-      }
+      (a, b) = (link.part, link.other)
+      if link.holds_on(slot) and @is_one_way(a, b, slot) and leads[b][a] { lines.add(at + 2) }
     }
   }
 
