@@ -13,8 +13,8 @@
 3. Stock counts are preserved exactly: every piece is counted once, under its own number.
 4. A kit's contents are never also counted as loose parts, and in the families a kit is never taken
    for a loose part or for a kit with other contents: it never shares a family with one.
-5. The mechanic's list has every substitution between families that the book supports, and never
-   turns a one-way replacement around.
+5. The mechanic's list has every substitution between families that the book supports. No family or
+   offer turns a one-way row around, even for a kit.
 6. A run writes all of its files or none, and never overwrites anything.
 7. No line of a sheet is silently read as part of another row.
 8. A `same as` row never cancels a `replaces` row, except as a narrower exception to it.
@@ -35,7 +35,8 @@
   own rows are taken as complete, and the difference is queried.
 - A kit's count is of whole boxes, and a part's count is of loose pieces. If the yard counted inside
   the boxes too, the program can't tell.
-- A loose part never stands in for a kit, even if a row says so. The row is queried.
+- A loose part never stands in for a kit, even if a row says so. It takes no years from the kit, and
+  passes no offer along for it. The row is queried.
 - A kit that a row or a chain gives for a loose part, or for a kit with other contents, stays on the
   mechanic's list. It has a warning when two kits' contents differ, or when the kit's own rows have
   nothing from the loose part's family.

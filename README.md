@@ -51,6 +51,11 @@ otherwise hide the rows between them.
 - A chain that leads back against a one-way row is a mistake, as when a copy is the `same as` both
   an old part and its replacement. Correct a row. Or if the swap does go both ways, add the opposite
   `replaces` row, with the same vehicle and years as the one that's reported.
+- A loose part is never offered for a kit. But on years where no row says the reverse, a row in
+  which it `replaces` one counts in that check like any one-way row: a chain may lead back against
+  it, or pass through it. Where a kit and a loose part swap both ways, only the kit for the loose
+  part counts, and never as a one-way row. So a kit may be the `same as` both an old pump and its
+  replacement.
 
 ### How numbers are matched
 In fits.csv, replacements.csv, kits.csv and stock.csv, type a part's or a kit's number however the
@@ -140,9 +145,7 @@ These are proved of the families and the substitutions. The claims are on `remod
   the one can replace any of the other. It's marked "either way" only if a chain leads back too.
 - No family and no substitution goes against a `does not fit` row, or gives a loose part for a kit.
 - No family and no substitution turns a one-way row around. A `replaces` row is one way on the years
-  where no row says the reverse. **This isn't proved for a row in which a loose part replaces a
-  kit,** and today it can fail there: if other rows lead back, the old kit is offered for the part
-  that replaced it. [REVIEWS.md](REVIEWS.md) has an example.
+  where no row says the reverse, whether its parts are kits or loose.
 - A kit with no `fits` rows never gets a model year that the `fits` rows of something inside it
   leave out.
 - An accepted book has no `same as` row that shares a model year with a `replaces` row about the
@@ -183,6 +186,8 @@ The rest is only tested:
 - That the command reads the folders that you name, and goes on from the earlier run whenever you
   give `--since`.
 - That a good book is accepted, and that a run ends without a panic.
+- That a book is refused when the chain that leads back gives a loose part for a kit. No family or
+  substitution follows such a chain.
 - That parts which could share a family do, and that "one way only" is never said of a swap that
   works both ways.
 - The families' numbers, the queries, the summary, and the mechanic's list's order, stock figures

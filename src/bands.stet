@@ -86,13 +86,14 @@ pub fn bands_of(book: Book) -> List<Band> {
 
 fn restrictions_by_vehicle(book: Book) -> Map<VehicleId, List<Span>> {
   claim every part in book.parts {
-    every row in part.substitutes {
+    every row in part.substitutes + part.set_aside {
       if row.only_on is some(span) { result.get(span.vehicle) is some(spans) and spans.has(span) }
     }
   }
 
   book.parts
-    .flat_map(part => part.substitutes.filter_map(substitute => substitute.only_on))
+    .flat_map(part => part.all_given())
+    .filter_map(substitute => substitute.only_on)
     .group_by(span => span.vehicle)
 }
 
@@ -102,7 +103,7 @@ spec fn has_every_range(book: Book, id: VehicleId, ranges: [Years]) -> Bool {
   (every note in vehicle.fits { ranges.has(note.years) })
     and (every note in vehicle.misfits { ranges.has(note.years) })
     and every part in book.parts {
-      every row in part.substitutes {
+      every row in part.substitutes + part.set_aside {
         if row.only_on is some(span) and span.vehicle == id { ranges.has(span.years) }
       }
     }

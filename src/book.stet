@@ -10,7 +10,6 @@ pub data Book {
   vehicles: List<Vehicle> = [],
   parts: List<Part> = [],
   replacements: List<Replacement> = [],
-  set_aside: List<SetAside> = [],
   stock: List<Counted> = [],
 }
 
@@ -33,9 +32,6 @@ pub spec fn replaces_on_listed_years(book: Book) -> Bool {
   }
 }
 
-// A row that would have a loose part stand in for a kit, and isn't followed in that direction.
-pub data SetAside { loose: PartId, kit: PartId, line: Int }
-
 pub data Vehicle {
   name: Text,
   years: Years,
@@ -50,6 +46,7 @@ pub data Part {
   description: Text,
   has_own_fits: Bool = false,  // Whether any vehicle has a "fits" row for it.
   substitutes: List<Substitute> = [],
+  set_aside: List<Substitute> = [],  // Loose parts given for this kit. They never stand in for it.
   contents: Map<PartId, Packed> = Map(),  // Empty for a loose part.
   packed_in: List<PartId> = [],  // The kits that have it among their contents.
   depth: Size = 0,  // 0 for a loose part. A kit is one deeper than the deepest of its contents.
@@ -58,6 +55,9 @@ pub data Part {
 pub data Packed { quantity: Count, line: Int }
 
 pub fn Part.is_kit(self) -> Bool { not @contents.is_empty() }
+
+// All that the rows give for this part, whether or not it was set aside.
+pub fn Part.all_given(self) -> List<Substitute> { @substitutes + @set_aside }
 
 pub spec fn has_any_fit_row(book: Book, part: PartId) -> Bool {
   any vehicle in book.vehicles {
@@ -137,6 +137,20 @@ pub spec fn is_recorded(book: Book, part: PartId, needed: PartId, at: ModelYear)
   any row in listed.substitutes { row.part == part and covers(row.only_on, at) }
 }
 
+pub spec fn is_set_aside(book: Book, part: PartId, needed: PartId, at: ModelYear) -> Bool {
+  listed = book.parts.get(Int(needed)) else return false
+  any row in listed.set_aside { row.part == part and covers(row.only_on, at) }
+}
+
+// Between them, the parts' two lists say just what the rows do.
+pub spec fn keeps_every_row(book: Book) -> Bool {
+  opaque
+  every part: PartId, needed: PartId, at: ModelYear {
+    is_written(book, part, needed, at)
+      == (is_recorded(book, part, needed, at) or is_set_aside(book, part, needed, at))
+  }
+}
+
 spec fn covers(only_on: Span?, at: ModelYear) -> Bool {
   span = only_on else return true
   span.vehicle == at.vehicle and span.years.first <= at.year <= span.years.last
@@ -146,6 +160,10 @@ pub fn Book.says_replaces(self, part: PartId, needed: PartId, at: ModelYear) -> 
   claim result == is_recorded(self, part, needed, at)
 
   @parts[needed].substitutes.any(substitute => substitute.part == part and substitute.holds_on(at))
+}
+
+pub fn Book.is_loose_for_kit(self, part: PartId, needed: PartId) -> Bool {
+  @parts[needed].is_kit() and not @parts[part].is_kit()
 }
 
 pub fn Book.span_label(self, span: Span) -> Text {

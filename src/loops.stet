@@ -5,7 +5,9 @@ part proofs/loops
 
 import graph
 import ./bands { Band, are_bands_of, are_groups_of, holds_throughout }
-import ./book { Book, ModelYear, PartId, is_recorded }
+import ./book {
+  Book, ModelYear, PartId, is_listed_kit, is_written, keeps_every_row, only_kits_replace_kits,
+}
 import ./meaning { can_replace, is_listed_year, is_one_way }
 import ./sheets { Refusal, Sheet }
 
@@ -14,6 +16,7 @@ type Links {
   parts: List<PartId>,
   nodes: Map<PartId, Int>,
   lines: Map<(Int, Int), Int>,  // For (a, b), the first line that says a replaces b.
+  steps: List<(Int, Int)>,      // The links that a chain may follow, which are the graph's edges.
   replaces: graph.Graph,
 }
 
@@ -33,7 +36,7 @@ pub spec fn has_no_loops(book: Book) -> Bool {
 }
 
 pub fn refuse_loops(book: Book, bands: [Band]) {
-  proved require are_bands_of(book, bands)
+  proved require are_bands_of(book, bands), keeps_every_row(book), only_kits_replace_kits(book)
   claim if succeeds { has_no_loops(book) }
 
   var mistakes = Map<Int, Text>()
@@ -73,13 +76,25 @@ spec fn Links.are_those_of(self, book: Book, band: Band) -> Bool {
   })
     and every a, newer in @nodes {
       every b, older in @nodes {
-        @lines.has((newer, older)) == is_recorded(book, a, b, band.first_year())
+        @lines.has((newer, older)) == is_written(book, a, b, band.first_year())
       }
     }
 }
 
+// A link is only left out of the steps if it goes both ways, and gives a loose part for a kit.
+spec fn Links.has_every_step(self, book: Book) -> Bool {
+  every a, newer in @nodes {
+    every b, older in @nodes {
+      if @lines.has((newer, older)) and not @steps.has((newer, older)) {
+        @lines.has((older, newer)) and is_listed_kit(book, b) and not is_listed_kit(book, a)
+      }
+    }
+  }
+}
+
 fn links_in(book: Book, band: Band) -> Links {
-  claim result.are_those_of(book, band)
+  proved require keeps_every_row(book)
+  claim result.are_those_of(book, band), result.has_every_step(book)
 
   parts = band.parts()
   var nodes = Map<PartId, Int>(), lines = Map<(Int, Int), Int>()
@@ -89,11 +104,11 @@ fn links_in(book: Book, band: Band) -> Links {
   for older, part in parts {
     invariant every a, newer in nodes {
       every node, b in parts {
-        lines.has((newer, node)) == (node < older and is_recorded(book, a, b, band.first_year()))
+        lines.has((newer, node)) == (node < older and is_written(book, a, b, band.first_year()))
       }
     }
 
-    substitutes = book.parts[part].substitutes
+    substitutes = book.parts[part].all_given()
     for done, substitute in substitutes {
       invariant every a, newer in nodes {
         every node, b in parts {
@@ -101,7 +116,7 @@ fn links_in(book: Book, band: Band) -> Links {
             == if node == older {
               any row in substitutes[..done] { row.part == a and row.holds_on(band.first_year()) }
             } else {
-              node < older and is_recorded(book, a, b, band.first_year())
+              node < older and is_written(book, a, b, band.first_year())
             }
         }
       }
@@ -112,13 +127,19 @@ fn links_in(book: Book, band: Band) -> Links {
     }
   }
 
-  replaces = graph.Graph.from_edges(parts.size, lines.keys())
+  // Where a kit and a loose part swap both ways, only the kit for the loose part counts. So a kit
+  // may be the same as both an old part and its replacement.
+  steps = lines.keys().filter(((newer, older)) => {
+    not (book.is_loose_for_kit(parts[newer], parts[older]) and lines.has((older, newer)))
+  })
+
+  replaces = graph.Graph.from_edges(parts.size, steps)
     else panic("every link is between two of the band's parts")
-  Links { parts, nodes, lines, replaces }
+  Links { parts, nodes, lines, steps, replaces }
 }
 
 spec fn Links.go_down(self, tangles: [u32]) -> Bool {
-  every (newer, older), _ in @lines {
+  every (newer, older) in @steps {
     tangles.get(newer) is some(from) and tangles.get(older) is some(to) and from >= to
   }
 }
@@ -129,8 +150,8 @@ fn Links.tangles(self) -> List<u32> {
   claim @go_down(result)
 
   tangles = @replaces.strongly_connected_components().labels
-  for (newer, older), _ in @lines {
-    if tangles[newer] < tangles[older] { panic("no link leads to a higher component") }
+  for (newer, older) in @steps {
+    if tangles[newer] < tangles[older] { panic("no step leads to a higher component") }
   }
 
   tangles

@@ -4,7 +4,7 @@ part proofs/meaning
 
 import ./book {
   Book, FitNote, ModelYear, PartId, has_any_fit_row, holds, is_cross_referenced, is_recorded,
-  is_written,
+  is_set_aside, is_written,
 }
 
 // The length of a chain of rows, which has no limit.
@@ -108,6 +108,7 @@ pub spec fn have_same_rows(book: Book, a: ModelYear, b: ModelYear) -> Bool {
       and has_misfit_row(book, part, a) == has_misfit_row(book, part, b)
       and every other: PartId {
         is_recorded(book, part, other, a) == is_recorded(book, part, other, b)
+          and is_set_aside(book, part, other, a) == is_set_aside(book, part, other, b)
       }
   }
 }

@@ -26,13 +26,15 @@ fn unfitted_parts(book: Book, catalog: Catalog) -> List<Text> {
 }
 
 fn rows_set_aside(book: Book) -> List<Text> {
-  book.set_aside.map(row => {
-    (loose, kit) = (book.parts[row.loose].number, book.parts[row.kit].number)
-    Sheet.replacements.remark(
-      row.line,
-      "{loose} is a loose part, so it isn't offered for the kit {kit}",
-    )
-  })
+  var reasons = Map<Int, Text>()
+  for kit in book.parts {
+    for row in kit.set_aside {
+      loose = book.parts[row.part].number
+      reasons[row.line] = "{loose} is a loose part, so it isn't offered for the kit {kit.number}"
+    }
+  }
+
+  reasons.keys().sorted().map(line => Sheet.replacements.remark(line, reasons[line]))
 }
 
 // A row for years that the replaced part doesn't fit leaves no gap to find. One with no vehicle is

@@ -2,8 +2,8 @@
 import graph
 import unicode
 import ./book {
-  Book, Count, Counted, FitNote, Packed, Part, PartId, Replacement, SetAside, Span, Substitute,
-  Vehicle, VehicleId, is_cross_referenced, only_kits_replace_kits, replaces_on_listed_years,
+  Book, Count, Counted, FitNote, Packed, Part, PartId, Replacement, Span, Substitute, Vehicle,
+  VehicleId, is_cross_referenced, keeps_every_row, only_kits_replace_kits, replaces_on_listed_years,
 }
 import ./clashes
 import ./sheets { Mistake, Refusal, Row, Sheet }
@@ -23,6 +23,7 @@ type Draft {
   claim is_indexed_by_name(@book, @part_ids)
   claim is_indexed_by_bare_key(@book, @parts_by_bare_key)
   claim is_cross_referenced(@book)
+  claim keeps_every_row(@book)
   claim only_kits_replace_kits(@book)
   claim replaces_on_listed_years(@book)
 
@@ -32,6 +33,7 @@ type Draft {
 pub fn read_book(texts: Map<Sheet, Text>) -> Book {
   claim if succeeds {
     is_cross_referenced(result)
+      and keeps_every_row(result)
       and only_kits_replace_kits(result)
       and clashes.has_no_clashes(result)
   }
@@ -128,17 +130,17 @@ fn Draft.add_replacement(edit self, row: Row) {
   is_restricted = ["vehicle", "from", "to"].any(column => not row.cell(column).is_empty())
   only_on: Span? = if is_restricted { @span_in(row) } else { none }
   @book.replacements.push(Replacement { part, other, is_mutual, only_on, line: row.line })
-  @add_substitute(other, Substitute { part, only_on, line: row.line })
+  add_substitute(edit @book, other, Substitute { part, only_on, line: row.line })
   if is_mutual {
-    @add_substitute(part, Substitute { part: other, only_on, line: row.line })
+    add_substitute(edit @book, part, Substitute { part: other, only_on, line: row.line })
   }
 }
 
-fn Draft.add_substitute(edit self, needed: PartId, substitute: Substitute) {
-  if @book.parts[needed].is_kit() and not @book.parts[substitute.part].is_kit() {
-    @book.set_aside.push(SetAside { loose: substitute.part, kit: needed, line: substitute.line })
+fn add_substitute(edit read: Book, needed: PartId, substitute: Substitute) {
+  if read.is_loose_for_kit(substitute.part, needed) {
+    read.parts[needed].set_aside.push(substitute)
   } else {
-    @book.parts[needed].substitutes.push(substitute)
+    read.parts[needed].substitutes.push(substitute)
   }
 }
 
@@ -237,6 +239,11 @@ fn Draft.part_in(self, row: Row, column: Str) -> PartId {
   candidates = @parts_by_bare_key.get(bare_key(number))
     else fail Mistake { message: "part '{number}' isn't in parts.csv" }
   if candidates.size == 1 { return candidates[0] }
+
+  // Two of the candidates are enough to show that no part is the only match.
+  prove if candidates.size > 1 {
+    has_bare_key(@book, candidates[0], bare) and has_bare_key(@book, candidates[1], bare)
+  }
 
   choices = candidates.map(part => "{@book.parts[part].number}").join(" or ")
   fail Mistake { message: "part '{number}' could be {choices}, so type it as parts.csv does" }
