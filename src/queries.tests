@@ -88,6 +88,42 @@ test "a part is queried inside a bag that has no vehicles but its kit's" {
   ]
 }
 
+test "a kit is still queried when the copy in it is left with no vehicle" {
+  sample = Sample {
+    vehicles: ["Hiace,2005,2018"],
+    parts: ["PUMP,", "ORIG,", "COPY,", "KIT,"],
+    fits: ["PUMP,fits,Hiace,,", "ORIG,fits,Hiace,,", "ORIG,does not fit,Hiace,,"],
+    replacements: ["COPY,same as,ORIG,,,", "KIT,replaces,PUMP,,,"],
+    kits: ["KIT,PUMP,1", "KIT,COPY,1"],
+  }
+
+  expect queries_on(sample) == [
+    "ORIG isn't known to fit any vehicle, so it's in a family alone",
+    "COPY isn't known to fit any vehicle, so it's in a family alone",
+    "kits.csv:3: COPY would be fitted with the kit KIT on Hiace 2005-2018, "
+      + "which its fits leave out",
+  ]
+}
+
+test "a replaced part with no vehicle is queried at any depth, but not a plain washer or its bag" {
+  sample = Sample {
+    vehicles: ["Hiace,2005,2018"],
+    parts: ["ORIG,", "COPY,", "WASHER,", "BAG,", "KIT,"],
+    fits: ["KIT,fits,Hiace,,"],
+    replacements: ["COPY,replaces,ORIG,,,"],
+    kits: ["BAG,ORIG,1", "BAG,WASHER,4", "KIT,BAG,1"],
+  }
+
+  expect queries_on(sample) == [
+    "ORIG isn't known to fit any vehicle, so it's in a family alone",
+    "COPY isn't known to fit any vehicle, so it's in a family alone",
+    "WASHER isn't known to fit any vehicle, so it's in a family alone",
+    "BAG isn't known to fit any vehicle, so it's in a family alone",
+    "kits.csv:2: ORIG would be fitted with the kit BAG on Hiace 2005-2018, "
+      + "which its fits leave out",
+  ]
+}
+
 // The model years on which a query says that a kit would fit this part.
 fn queried_slots(results: Printed, part: Int) -> List<Slot> {
   results.text("queries.txt")
