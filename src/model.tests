@@ -125,6 +125,11 @@ pub fn Model.fit_rows(self, part: Int) -> List<Note> {
   @notes.filter(note => note.part == part and note.fits)
 }
 
+// The part has no "fits" row, and is in no row of replacements.csv, like a washer.
+pub fn Model.is_plain(self, part: Int) -> Bool {
+  @fit_rows(part).is_empty() and @links.all(link => link.part != part and link.other != part)
+}
+
 pub fn Model.count_of(self, part: Int) -> Int {
   @stock.filter(row => row.0 == part).sum(row => row.1)
 }

@@ -195,8 +195,7 @@ fn Expected.queries(self) -> List<Text> {
 
   for at, holding in @book.holdings {
     (kit, part) = (holding.kit, holding.part)
-    has_fits_row = @book.notes.any(note => note.part == part and note.fits)
-    if not has_fits_row and not @answers.any(can => can[part][part]) { continue }
+    if @book.is_plain(part) { continue }
     runs = @runs_where((can, _) => @book.is_fitted(kit, can) and not can[part][part])
     kit_gaps.push(Gap { line: at + 2, effect: "P{part} would be fitted with the kit P{kit}", runs })
   }

@@ -138,8 +138,12 @@ fn expect_kit_queries(given: Model, results: Printed) -> Int {
   var gaps = 0
   for kit in model.all_parts() {
     for part in given.parts_inside(kit) {
+      if given.is_plain(part) {
+        expect queried_slots(results, part).is_empty()
+        continue
+      }
+
       known = results.slots_of(part)
-      if known.is_empty() { continue }
       for slot in results.slots_of(kit).filter(slot => not known.has(slot)) {
         expect queried_slots(results, part).has(slot)
         gaps += 1
