@@ -62,7 +62,9 @@
 - Years that a kit can't borrow are queried at the replacement row, in the same words as for any
   part whose fits leave them out.
 - A kit that still fits more than a part inside it, at any depth, is queried at the row that packs
-  the part.
+  the part. A part that fits nothing gets this query as well as its own. The one exception is a part
+  or inner kit that has no `fits` row and is in no row of replacements.csv. A `does not fit` row
+  isn't a `fits` row.
 - A part that fits no vehicle keeps its stock, in a family of its own.
 - A plain run numbers the families in the order of parts.csv, with each kit after all the loose
   parts and its own contents. So without `--since`, the codes can change when the book does.

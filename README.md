@@ -37,7 +37,8 @@ otherwise hide the rows between them.
 - A kit with no `fits` rows doesn't take a model year that way if something inside it, at any depth,
   has `fits` rows that leave the year out. This has two limits: a kit with `fits` rows of its own
   keeps them, and a part inside with none doesn't narrow its kit, except by a `does not fit` row. In
-  both cases the kit may fit more than its contents, which shows only in the queries.
+  both cases the kit may fit more than its contents, which shows only in the queries. A part with no
+  `fits` row and no row in replacements.csv, such as a plain washer, gets no query about its kits.
 - A chain counts for a model year only if every part in it fits that year.
 - Parts share a family when they fit just the same model years, and can replace each other on all of
   them. Kits also have to hold the same quantities of the same families.

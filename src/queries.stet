@@ -14,7 +14,7 @@ pub fn queries(book: Book, bands: [Band], catalog: Catalog) -> List<Text> {
     + rows_set_aside(book)
     + unused_rows(book, catalog)
     + replacement_gaps(book, bands)
-    + kit_gaps(book, bands, catalog)
+    + kit_gaps(book, bands)
 }
 
 fn unfitted_parts(book: Book, catalog: Catalog) -> List<Text> {
@@ -75,7 +75,8 @@ fn replacement_gaps(book: Book, bands: [Band]) -> List<Text> {
   describe_gaps(book, :replacements, gaps, (part, other) => "{part} isn't offered for {other}")
 }
 
-fn kit_gaps(book: Book, bands: [Band], catalog: Catalog) -> List<Text> {
+fn kit_gaps(book: Book, bands: [Band]) -> List<Text> {
+  in_replacements = Set.of(book.replacements.flat_map(row => [row.part, row.other]))
   var gaps = Map<Gap, List<Span>>()
   for band in bands {
     fits = Set.of(band.parts())
@@ -85,8 +86,8 @@ fn kit_gaps(book: Book, bands: [Band], catalog: Catalog) -> List<Text> {
       for part, packed in book.parts[kit].contents {
         if fits.has(part) { continue }
 
-        // A part with no fits at all has its own query.
-        if book.parts[part].has_own_fits or not catalog.vehicles_for(part).is_empty() {
+        // No row could give a vehicle to a part such as a plain washer, so its own query is enough.
+        if book.parts[part].has_own_fits or in_replacements.has(part) {
           add_gap(edit gaps, Gap { line: packed.line, part, other: kit }, band.span)
         }
       }
