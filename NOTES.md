@@ -1,11 +1,7 @@
 # Notes
 
 ## Open questions
-- **Which part does a number name when parts.csv has several that differ only in separators?** Say
-  that it lists AB-12 and AB1-2, which are still two parts. The ticket would have either number name
-  both, but a piece is counted once, under its own number (rule 3). So today a number that's
-  punctuated as in parts.csv names just that part, and such a book gives the results that it always
-  did. Any other spelling, such as AB12, is a mistake that lists the parts that it could be.
+None.
 
 ## Rules that must always hold
 1. Parts share a family only when each can replace every other on all the family's vehicles.
@@ -41,6 +37,11 @@
   mechanic's list. It has a warning when two kits' contents differ, or when the kit's own rows have
   nothing from the loose part's family.
 - Part numbers and vehicle names match whatever their case, and runs of spaces count as one.
+- Parts in parts.csv that differ only in separators, such as AB-12 and AB1-2, are separate parts. A
+  number that's punctuated as in parts.csv names just that part. Any other spelling, such as AB12,
+  is a mistake that lists the parts that it could be.
+- Each part that matches an earlier one in parts.csv, apart from case and separators, is queried at
+  its own line, naming the first that it matches.
 - Any white space, such as a tab or a no-break space, is a space, and so a separator. An en dash or
   another lookalike of a separator isn't one.
 - A number with nothing but separators, such as `-`, isn't an empty cell. It names a part only if
@@ -88,10 +89,15 @@
 - Mistakes in the earlier results are reported after the book's, in rounds: families.csv, the other
   files, and then what those leave out.
 - The mechanic's list includes substitutes that are out of stock, after those that are in stock. For
-  kits inside kits, it shows one level at a time.
-- Queries come in five runs: parts with no vehicle, loose parts given for kits, rows whose years the
-  replaced part fits none of, replacements that the fits leave out, and kits that fit more than
-  their contents. Each run is in order of line, and then of vehicle and year.
+  kits inside kits, it says which to open one level at a time.
+- A `Fit` offer ends, after any warning, with `also packed in kits` and the offered family's code,
+  just when a kit whose count is above 0 holds a part of that family, at any depth. The kit's
+  vehicles and the family's own stock don't matter. What's packed counts in no stock figure, and
+  doesn't affect the offers' order.
+- Queries come in six runs: parts with no vehicle, loose parts given for kits, rows whose years the
+  replaced part fits none of, replacements that the fits leave out, kits that fit more than their
+  contents, and parts that look like earlier ones. Each run is in order of line, and then of vehicle
+  and year.
 - The CSV files are for a program to import, so cells aren't escaped against a spreadsheet's
   formulas.
 - An empty results folder is replaced by a new one of the same name, so it can't be given as `.` or
