@@ -69,7 +69,8 @@ isn't 04465-26420. A number that names no part is a mistake.
 
 Punctuation does count in vehicle names, and in parts.csv itself:
 - If parts.csv lists both AB-12 and AB1-2, they're two parts, and each has to be punctuated as it is
-  there. `AB12` could be either, so it's a mistake.
+  there. `AB12` could be either, so it's a mistake. The later one is queried, in case it's one part
+  that was listed twice, with its stock and its rows split between the two.
 - If you punctuate a number anew in parts.csv, `--since` reports one part dropped and another added.
 
 ## The results
@@ -80,7 +81,7 @@ Punctuation does count in vehicle names, and in parts.csv itself:
 | kit_contents.csv | How many of each family a kit holds |
 | opening_stock.csv | Each part's count, with its family |
 | mechanics_list.txt | The substitutions between families, and the kits that can be opened for a part |
-| queries.txt | Parts with no vehicle, replacements that weren't followed, and kits that fit more than their contents |
+| queries.txt | Parts with no vehicle, replacements that weren't followed, kits that fit more than their contents, and parts whose numbers look alike |
 
 An entry in the mechanic's list looks like this:
 

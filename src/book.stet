@@ -9,9 +9,13 @@ pub type Count = Int where it >= 0
 pub data Book {
   vehicles: List<Vehicle> = [],
   parts: List<Part> = [],
+  lookalikes: List<Lookalike> = [],
   replacements: List<Replacement> = [],
   stock: List<Counted> = [],
 }
+
+// A row of parts.csv whose number matches earlier ones, apart from case and separators.
+pub data Lookalike { part: PartId, first_match: PartId, line: Int }
 
 // A row of the stock sheet: loose pieces of a part, or whole boxes of a kit.
 pub data Counted { part: PartId, count: Count }

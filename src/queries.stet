@@ -15,6 +15,7 @@ pub fn queries(book: Book, bands: [Band], catalog: Catalog) -> List<Text> {
     + unused_rows(book, catalog)
     + replacement_gaps(book, bands)
     + kit_gaps(book, bands)
+    + lookalike_parts(book)
 }
 
 fn unfitted_parts(book: Book, catalog: Catalog) -> List<Text> {
@@ -95,6 +96,13 @@ fn kit_gaps(book: Book, bands: [Band]) -> List<Text> {
   }
 
   describe_gaps(book, :kits, gaps, (part, kit) => "{part} would be fitted with the kit {kit}")
+}
+
+fn lookalike_parts(book: Book) -> List<Text> {
+  book.lookalikes.map(row => {
+    (part, first) = (book.parts[row.part].number, book.parts[row.first_match].number)
+    Sheet.parts.remark(row.line, "{part} looks like {first}, but they're kept as two parts")
+  })
 }
 
 fn add_gap(edit gaps: Map<Gap, List<Span>>, gap: Gap, span: Span) {

@@ -1,3 +1,4 @@
+import random
 import ./model { Model, Slot }
 import ./printed { Printed, cases_in_random_books }
 import ./remodel
@@ -199,4 +200,63 @@ fn expect_row_queries(given: Model, results: Printed) -> Int {
 test "no replacement row is dropped without a word" {
   set_time_limit(120s)
   expect cases_in_random_books(expect_row_queries) >= 100
+}
+
+test "parts that look alike are kept apart, and each later one is queried against the first" {
+  numbers: List<Text> = ["04465-26420", "0446526420", "KP-2642", "04465 26420", "kp2642", "KP_2642"]
+  sample = Sample {
+    vehicles: ["Hiace,2005,2018"],
+    parts: numbers.map(number => "{number},"),
+    fits: numbers.map(number => "{number},fits,Hiace,,")
+      + ["0446526420,does not fit,Hiace,2005,2009"],
+    stock: ["04465-26420,3", "0446526420,4"],
+  }
+
+  expect remodel.remodel(sample.texts()).summary()
+    == "Parts:          6\nFamilies:       6\nOpening stock:  7\nQueries:        3"
+  expect queries_on(sample) == [
+    "parts.csv:3: 0446526420 looks like 04465-26420, but they're kept as two parts",
+    "parts.csv:5: 04465 26420 looks like 04465-26420, but they're kept as two parts",
+    "parts.csv:6: kp2642 looks like KP-2642, but they're kept as two parts",
+  ]
+}
+
+test "a lookalike is queried last, at its line in the file" {
+  sample = Sample {
+    parts: ["K-1,", "", "K1,"],
+    fits: ["K-1,fits,Hiace,,", "K1,fits,Hiace,,2014"],
+    kits: ["K-1,K1,1"],
+  }
+
+  expect queries_on(sample) == [
+    "kits.csv:2: K1 would be fitted with the kit K-1 on Hiace 2015, which its fits leave out",
+    "parts.csv:4: K1 looks like K-1, but they're kept as two parts",
+  ]
+}
+
+test "however a number is listed again, the query names its first spelling" (seed: u64) {
+  gaps: List<Text> = ["", "-", ".", "/", " ", " - "]
+  var rng = random.new(seed), numbers = List<Text>(), expected = List<Text>()
+  var first_spellings = Map<Int, Text>()
+  for _ in 0..12 {
+    digit = rng.below(4)
+    number = "{if rng.chance(0.5) { "P" } else { "p" }}{gaps[rng.below(gaps.size)]}{digit}"
+
+    // A number that differs only in case is listed twice, which is a mistake.
+    if numbers.any(listed => listed.equals_no_case_ascii(number)) { continue }
+    numbers.push(number)
+    if first_spellings.get(digit) is some(first) {
+      place = "parts.csv:{numbers.size + 1}"
+      expected.push("{place}: {number} looks like {first}, but they're kept as two parts")
+    } else {
+      first_spellings[digit] = number
+    }
+  }
+
+  sample = Sample {
+    parts: numbers.map(number => "{number},"),
+    fits: numbers.map(number => "{number},fits,Hiace,,"),
+  }
+
+  expect queries_on(sample) == expected
 }

@@ -2,8 +2,9 @@
 import graph
 import unicode
 import ./book {
-  Book, Count, Counted, FitNote, Packed, Part, PartId, Replacement, Span, Substitute, Vehicle,
-  VehicleId, is_cross_referenced, keeps_every_row, only_kits_replace_kits, replaces_on_listed_years,
+  Book, Count, Counted, FitNote, Lookalike, Packed, Part, PartId, Replacement, Span, Substitute,
+  Vehicle, VehicleId, is_cross_referenced, keeps_every_row, only_kits_replace_kits,
+  replaces_on_listed_years,
 }
 import ./clashes
 import ./sheets { Mistake, Refusal, Row, Sheet }
@@ -100,7 +101,12 @@ fn Draft.add_part(edit self, row: Row) {
   @book.parts.push(Part { number, description: row.cell("description") })
   id = PartId.at(@book.parts, @book.parts.size - 1)
   @part_ids[key] = id
-  @parts_by_bare_key.get_or_insert(bare_key(number), []).push(id)
+  edit matches = @parts_by_bare_key.get_or_insert(bare_key(number), [])
+  if matches.first() is some(first_match) {
+    @book.lookalikes.push(Lookalike { part: id, first_match, line: row.line })
+  }
+
+  matches.push(id)
 }
 
 fn Draft.add_fit_note(edit self, row: Row) {
