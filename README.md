@@ -89,6 +89,10 @@ An entry in the mechanic's list looks like this:
       Fit F0003: 04465-26422 (Front brake pads, Toyota, latest), 6 in stock
         one way only: Hiace diesel 2008-2018, Hiace petrol 2005-2018
 
+A stock figure leaves out what's inside kits. If a kit that's in stock holds a part of the offered
+family, at any depth, the offer ends with a line such as `also packed in kits: see F0003`. That
+family's own entry says which kits to open.
+
 ## Correcting the book
 To keep the codes that are on the shelves, give the last results with `--since`. They're only read.
 Say that you copy the example to tmp/book, put NEW-1 first in parts.csv, and change KP-2642's

@@ -1,4 +1,5 @@
 // Words the list that a mechanic looks in when the part that's needed isn't on the shelf.
+import graph
 import ./book { Book, Span }
 import ./codes { Codes, code_label, in_code_order }
 import ./families { Catalog, FamilyId }
@@ -16,6 +17,7 @@ type Shelves {
   catalog: read Catalog,
   codes: read Codes,
   stock: SideTable<FamilyId, i128>,
+  packed: Set<FamilyId>,
 }
 
 // One way to meet a need, from the stock of `source`.
@@ -32,7 +34,7 @@ pub fn mechanics_list(
     catalog.families,
     family => family.parts.sum(part => on_hand[Int(part)]),
   )
-  shelves = Shelves { book, catalog, codes, stock }
+  shelves = Shelves { book, catalog, codes, stock, packed: packed_families(catalog, stock) }
 
   var options = SideTable<FamilyId, List<Option>>.filled(catalog.families, [])
   for id: FamilyId, family in catalog.families {
@@ -57,6 +59,16 @@ pub fn mechanics_list(
   list
 }
 
+// The families with a part inside a kit that's in stock, at any depth.
+fn packed_families(catalog: Catalog, stock: SideTable<FamilyId, i128>) -> Set<FamilyId> {
+  var held = List<FamilyId>()
+  for id: FamilyId, family in catalog.families {
+    if stock[id] > 0 { held += family.contents.map(content => content.family) }
+  }
+
+  graph.reachable(held, id => catalog.families[id].contents.map(content => content.family))
+}
+
 fn Shelves.advice_to_fit(
   self,
   source: FamilyId,
@@ -68,6 +80,10 @@ fn Shelves.advice_to_fit(
   text.add(@vehicle_line("either way", substitution.either_way))
   if @doubt_about(source, needed) is some(doubt) {
     text.add("    {doubt}, so check that it has what the job needs\n")
+  }
+
+  if @packed.has(source) {
+    text.add("    also packed in kits: see {code_label(@codes[source])}\n")
   }
 
   text

@@ -87,6 +87,49 @@ test "a chain that ends in a kit without the needed part keeps its warning" {
   ]
 }
 
+test "an offer says when its part is packed in kits, which aren't counted in its stock" {
+  sample = Sample {
+    vehicles: ["Hiace,2005,2018"],
+    parts: ["OLD,", "NEW,", "BOX,"],
+    fits: ["OLD,fits,Hiace,,", "BOX,fits,Hiace,,"],
+    replacements: ["NEW,replaces,OLD,,,"],
+    kits: ["BOX,NEW,10"],
+    stock: ["BOX,4"],
+  }
+
+  expect remodel.remodel(sample.texts()).summary()
+    == "Parts:          3\nFamilies:       3\nOpening stock:  4\nQueries:        0"
+  expect list_for(sample) == [
+    "Need F0001: OLD, 0 in stock",
+    "  Fit F0002: NEW, 0 in stock",
+    "    one way only: Hiace 2005-2018",
+    "    also packed in kits: see F0002",
+    "Need F0002: NEW, 0 in stock",
+    "  Open kit F0003: BOX, 4 in stock",
+    "    each holds 10: book the kit out, and all its contents in",
+  ]
+}
+
+test "'also packed' follows any warning, just when a kit at any depth is in stock" {
+  (bags, crates, own) = (each(0, 1), each(0, 1), each(0, 5))
+  sample = Sample {
+    parts: ["Pump,", "Seal,", "Kit,", "Bag,", "Crate,"],
+    fits: ["Pump,fits,Hiace,,", "Crate,fits,Caravan,,"],
+    replacements: ["Kit,replaces,Pump,,,"],
+    kits: ["Kit,Seal,1", "Bag,Kit,1", "Crate,Bag,1"],
+    stock: ["Kit,{own}", "Bag,{bags}", "Crate,{crates}"],
+  }
+
+  is_packed = bags > 0 or crates > 0
+  expect list_for(sample)[..5] == [
+    "Need F0001: Pump, 0 in stock",
+    "  Fit kit F0003: Kit, {own} in stock",
+    "    one way only: Hiace 2005-2015",
+    "    the kit doesn't list this part, so check that it has what the job needs",
+    if is_packed { "    also packed in kits: see F0003" } else { "Need F0002: Seal, 0 in stock" },
+  ]
+}
+
 // The code of the family that a part of the list begins with.
 fn family_in(text: Str) -> Text { text.trim_prefix("kit ").cut(':').0 }
 

@@ -149,6 +149,11 @@ fn Expected.advice_to_fit(self, source: Int, needed: Int) -> Text {
     advice.add("    the kit doesn't list this part, so check that it has what the job needs\n")
   }
 
+  is_packed = all_parts().any(kit => {
+    @book.count_of(kit) > 0 and @book.parts_inside(kit).any(part => @families[source].has(part))
+  })
+
+  if is_packed { advice.add("    also packed in kits: see {@code(source)}\n") }
   advice
 }
 

@@ -12,6 +12,7 @@ const telltales: List<Text> = [
   "Open kit",
   "contents differ",
   "doesn't list this part",
+  "also packed in kits",
   "in a family alone",
   "is a loose part",
   "row isn't used",
