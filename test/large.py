@@ -113,12 +113,21 @@ def lopsided_books():
     nested = [f"P{part},P{part + 1},1000" for part in range(49_999)]
     assert remodel("nested", 50_000, fits=fits, kits=nested) == 50_000
 
+    # Every part is listed again, with a hyphen.
+    revise("nested", parts=[f"P-{part}," for part in range(50_000)])
+    with open("nested-next/queries.txt") as text:
+        assert text.read().count("but they're kept as two parts") == 50_000
+
     # Every one of those kits would borrow from P0, and the innermost part fits only some years.
     borrowing = [f"P{part},replaces,P0,,," for part in range(1, 49_999)]
     narrower = [*fits, "P49999,fits,V0,2010,"]
     remodel("narrowed", 50_000, fits=narrower, replacements=borrowing, kits=nested[1:])
     years = [row["from"] for row in rows_of("narrowed", "family_vehicles.csv")]
     assert years == ["1990"] + ["2010"] * 49_999
+
+    # Each of them is offered for P0, and all but the outermost are packed in another.
+    with open("narrowed-out/mechanics_list.txt") as text:
+        assert text.read().count("also packed in kits") == len(borrowing) - 1
     changes = revise("narrowed", fits=["P49999,fits,V0,2000,"])
     assert changes == [f"F{code:04} gains V0 2000-2009" for code in range(2, 50_001)]
 
