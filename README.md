@@ -23,6 +23,9 @@ even if some have only a header. Any of them may have a `comment` column too, wh
 A line break inside any cell is a mistake, even in a comment, since two ditto marks (`"`) would
 otherwise hide the rows between them.
 
+**Write counts with no thousands comma.** If stock.csv has a comment column, the row `A,1,200`
+counts 1 of A, and takes 200 for the comment. There's no query.
+
 | File | Columns | A row says |
 |-|-|-|
 | vehicles.csv | `vehicle,from,to` | A vehicle and its model years. If the engine or the drive affects the fit, list each variant as a vehicle. |
@@ -66,6 +69,9 @@ and `KP/26.42` all name KP-2642, and their stock rows add up. The results spell 
 
 Every other character counts, and so do leading zeros: `KP_2642` isn't KP-2642, and `446526420`
 isn't 04465-26420. A number that names no part is a mistake.
+
+**A dot or a slash that gives a size is ignored too.** If parts.csv lists FUSE-7.5 but not FUSE-75,
+a row about FUSE-75 is taken for FUSE-7.5, with no query. List both to keep them apart.
 
 Punctuation does count in vehicle names, and in parts.csv itself:
 - If parts.csv lists both AB-12 and AB1-2, they're two parts, and each has to be punctuated as it is
@@ -197,7 +203,7 @@ The rest is only tested:
 - That parts which could share a family do, and that "one way only" is never said of a swap that
   works both ways.
 - The families' numbers, the queries, the summary, and the mechanic's list's order, stock figures
-  and advice on kits.
+  and advice on kits, including which offers are also packed in them.
 - The warning when a kit is offered for a part that it doesn't hold, and the query when a kit fits a
   year that a part in it doesn't. [The book](#the-book) says when that can happen.
 - Reading the earlier results, and refusing just those with mistakes.
