@@ -80,6 +80,23 @@ test "a chain leads back through a loose part that replaces a kit" {
   ]
 }
 
+test "of two rows on a loop that replace the same kit, a kit's is reported before a loose part's" {
+  sample = Sample {
+    parts: ["OLD,", "LOOSE,", "KIT,", "SEAL,"],
+    fits: ["OLD,fits,Hiace,,", "LOOSE,fits,Hiace,,"],
+    replacements: [
+      "LOOSE,replaces,OLD,,,", "KIT,replaces,OLD,,,", "OLD,replaces,SEAL,,,",
+      "SEAL,replaces,LOOSE,,,", "SEAL,replaces,KIT,,,",
+    ],
+    kits: ["OLD,SEAL,1", "KIT,SEAL,1"],
+  }
+
+  expect mistakes_in(sample) == [
+    "replacements.csv:3: KIT replaces OLD one way only, but on Hiace 2005-2015 other rows lead "
+      + "back: OLD replaces SEAL (line 4) and SEAL replaces KIT (line 6)",
+  ]
+}
+
 test "a loose part's row for a kit makes a loop on just the years where it's one way, and all fit" {
   var sample = Sample {
     fits: ["C,fits,Hiace,,"],

@@ -5,6 +5,10 @@ import server/scenarios {
 }
 import ./samples { Sample }
 
+fn write_book(sample: Sample) {
+  for sheet, text in sample.texts() { write_file("book/{sheet.file_name()}", text) }
+}
+
 fn with_book(scene: fn()) {
   sample = Sample {
     parts: ["K,Pump kit", "A,\"Pump, genuine\"", "B,Pump copy", "C,Later pump"],
@@ -15,7 +19,7 @@ fn with_book(scene: fn()) {
   }
 
   scenarios.run(main, autostart: false, files: [("book/notes.txt", "")], () => {
-    for sheet, text in sample.texts() { write_file("book/{sheet.file_name()}", text) }
+    write_book(sample)
     scene()
   })
 }
@@ -57,6 +61,48 @@ test "a book with mistakes exits with 1, and writes nothing" with scenarios {
       + "partsbook: the book has mistakes, so nothing was written\n"
     expect run_command("book out") == CommandResult { exit_code: 1, stderr }
     expect read_file("out/families.csv") is none
+  })
+}
+
+test "an unclear number, or a kit inside itself, exits with 1 and writes nothing" with scenarios {
+  (sample, mistake) = each(
+    (
+      Sample {
+        parts: ["AB-12,", "AB1-2,"],
+        fits: ["AB-12,fits,Hiace,,", "AB1-2,fits,Hiace,,"],
+        stock: ["ab-12,3", "AB12,4"],
+      },
+      "stock.csv:3: part 'AB12' could be AB-12 or AB1-2, so type it as parts.csv does",
+    ),
+    (
+      Sample { parts: ["BAG,", "BOX,"], kits: ["BOX,BAG,2", "BAG,BOX,1"] },
+      "kits.csv:3: a kit can't be inside itself: BAG holds BOX holds BAG",
+    ),
+  )
+
+  with_book(() => {
+    write_book(sample)
+    stderr = "{mistake}\npartsbook: the book has mistakes, so nothing was written\n"
+    expect run_command("book out") == CommandResult { exit_code: 1, stderr }
+    expect read_file("out/families.csv") is none
+  })
+}
+
+test "a book with queries is accepted, and they're saved" with scenarios {
+  with_book(() => {
+    write_book(Sample {
+      parts: ["OLD,", "NEW,"],
+      fits: ["OLD,fits,Hiace,,"],
+      replacements: ["NEW,replaces,OLD,Caravan,2010,"],
+      stock: ["OLD,3", "NEW,4"],
+    })
+
+    stdout = "Parts:          2\nFamilies:       2\nOpening stock:  7\nQueries:        2\n"
+    expect run_command("book out") == CommandResult { stdout }
+    expect lines_of("out/queries.txt") == [
+      "NEW isn't known to fit any vehicle, so it's in a family alone",
+      "replacements.csv:2: this row isn't used, since OLD isn't known to fit Caravan 2010-2012",
+    ]
   })
 }
 
@@ -106,6 +152,7 @@ test "a missing sheet or operand exits with 2" with scenarios {
     remove_file("book/kits.csv")
     stderr = "partsbook: \"book/kits.csv\": no such file or folder\n"
     expect run_command("book out") == CommandResult { exit_code: 2, stderr }
+    expect read_file("out/families.csv") is none
     expect run_command("book").exit_code == 2
   })
 }

@@ -1,8 +1,9 @@
 #!/bin/sh
-# Runs the built program, $PROGRAM, on the example book. It starts in an empty folder.
+# Runs the built program, $PROGRAM, on the example books. It starts in an empty folder.
 set -eu
 
 cp -r "$(dirname "$0")/../example" book
+cp -r "$(dirname "$0")/../example-corrected" corrected
 
 expect_exit() {
   expected_code=$1
@@ -19,8 +20,15 @@ expect_text() {
   grep -qF -- "$2" "$1" || { echo "expected '$2' in $1, but got: $(cat "$1")"; exit 1; }
 }
 
+expect_printed() { printf '%s\n' "$@" | diff - printed; }
+
+summary='Parts:          11
+Families:       10
+Opening stock:  99
+Queries:        4'
+
 expect_exit 0 "$PROGRAM" book out
-expect_text printed 'Opening stock:  99'
+expect_printed "$summary"
 expect_text out/opening_stock.csv 'F0001,KP-2642,14'
 expect_text out/family_vehicles.csv 'F0003,Hiace diesel,2008,2018'
 
@@ -29,6 +37,9 @@ mkdir empty
 expect_exit 0 "$PROGRAM" book/ empty/
 diff -r out empty
 expect_exit 3 "$PROGRAM" book out
+expect_text errors save
+diff /dev/null printed
+diff -r out empty
 
 # Stock that's typed without its hyphens gives the same results.
 cp -r book boxes
@@ -36,10 +47,18 @@ tr -d - < book/stock.csv > boxes/stock.csv
 expect_exit 0 "$PROGRAM" boxes counted
 diff -r out counted
 
+# The same book has no changes, and the corrected one goes on from those results.
+expect_exit 0 "$PROGRAM" book again --since out
+expect_printed "$summary" 'Changes:        0'
+expect_exit 0 "$PROGRAM" corrected relabeled --since again
+expect_printed 'Parts:          12' 'Families:       12' 'Opening stock:  99' 'Queries:        5' \
+  'Changes:        2' 'Move 04465-26420 from F0001 to F0012, 2 in stock' \
+  'Add NEW-1 to F0011, 0 in stock'
+
 # A part that's put first gets a new code, and the others keep theirs.
-cp -r book corrected
-awk 'NR == 2 { print "NEW-1,Rear shoes" } { print }' book/parts.csv > corrected/parts.csv
-expect_exit 0 "$PROGRAM" corrected second --since out
+cp -r book longer
+cp corrected/parts.csv longer
+expect_exit 0 "$PROGRAM" longer second --since out
 expect_text printed 'Changes:        1'
 expect_text second/changes.txt 'Add NEW-1 to F0011, 0 in stock'
 grep -v NEW-1 second/families.csv | diff out/families.csv -
