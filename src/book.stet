@@ -127,8 +127,8 @@ pub fn Substitute.holds_on(self, at: ModelYear) -> Bool {
 }
 
 // A row of replacements.csv gives `part` for `needed`, even if that's a loose part for a kit.
-pub spec fn is_written(book: Book, part: PartId, needed: PartId, at: ModelYear) -> Bool {
-  any row in book.replacements { row.gives(part, needed) and covers(row.only_on, at) }
+pub spec fn has_replacement_row(book: Book, part: PartId, needed: PartId, at: ModelYear) -> Bool {
+  any row in book.replacements { row.gives(part, needed) and row_covers(row.only_on, at) }
 }
 
 spec fn Replacement.gives(self, part: PartId, needed: PartId) -> Bool {
@@ -136,32 +136,32 @@ spec fn Replacement.gives(self, part: PartId, needed: PartId) -> Bool {
 }
 
 // Whether a single row, which wasn't set aside, says that `part` can stand in for `needed`.
-pub spec fn is_recorded(book: Book, part: PartId, needed: PartId, at: ModelYear) -> Bool {
+pub spec fn is_chain_step(book: Book, part: PartId, needed: PartId, at: ModelYear) -> Bool {
   listed = book.parts.get(Int(needed)) else return false
-  any row in listed.substitutes { row.part == part and covers(row.only_on, at) }
+  any row in listed.substitutes { row.part == part and row_covers(row.only_on, at) }
 }
 
 pub spec fn is_set_aside(book: Book, part: PartId, needed: PartId, at: ModelYear) -> Bool {
   listed = book.parts.get(Int(needed)) else return false
-  any row in listed.set_aside { row.part == part and covers(row.only_on, at) }
+  any row in listed.set_aside { row.part == part and row_covers(row.only_on, at) }
 }
 
 // Between them, the parts' two lists say just what the rows do.
 pub spec fn keeps_every_row(book: Book) -> Bool {
   opaque
   every part: PartId, needed: PartId, at: ModelYear {
-    is_written(book, part, needed, at)
-      == (is_recorded(book, part, needed, at) or is_set_aside(book, part, needed, at))
+    has_replacement_row(book, part, needed, at)
+      == (is_chain_step(book, part, needed, at) or is_set_aside(book, part, needed, at))
   }
 }
 
-spec fn covers(only_on: Span?, at: ModelYear) -> Bool {
+spec fn row_covers(only_on: Span?, at: ModelYear) -> Bool {
   span = only_on else return true
   span.vehicle == at.vehicle and span.years.first <= at.year <= span.years.last
 }
 
 pub fn Book.says_replaces(self, part: PartId, needed: PartId, at: ModelYear) -> Bool {
-  claim result == is_recorded(self, part, needed, at)
+  claim result == is_chain_step(self, part, needed, at)
 
   @parts[needed].substitutes.any(substitute => substitute.part == part and substitute.holds_on(at))
 }

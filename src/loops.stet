@@ -6,7 +6,8 @@ part proofs/loops
 import graph
 import ./bands { Band, are_bands_of, are_groups_of, holds_throughout }
 import ./book {
-  Book, ModelYear, PartId, is_listed_kit, is_written, keeps_every_row, only_kits_replace_kits,
+  Book, ModelYear, PartId, is_listed_kit, has_replacement_row, keeps_every_row,
+  only_kits_replace_kits,
 }
 import ./meaning { can_replace, is_listed_year, is_one_way }
 import ./sheets { Refusal, Sheet }
@@ -76,7 +77,7 @@ spec fn Links.are_those_of(self, book: Book, band: Band) -> Bool {
   })
     and every a, newer in @nodes {
       every b, older in @nodes {
-        @lines.has((newer, older)) == is_written(book, a, b, band.first_year())
+        @lines.has((newer, older)) == has_replacement_row(book, a, b, band.first_year())
       }
     }
 }
@@ -104,7 +105,8 @@ fn links_in(book: Book, band: Band) -> Links {
   for older, part in parts {
     invariant every a, newer in nodes {
       every node, b in parts {
-        lines.has((newer, node)) == (node < older and is_written(book, a, b, band.first_year()))
+        lines.has((newer, node))
+          == (node < older and has_replacement_row(book, a, b, band.first_year()))
       }
     }
 
@@ -116,7 +118,7 @@ fn links_in(book: Book, band: Band) -> Links {
             == if node == older {
               any row in substitutes[..done] { row.part == a and row.holds_on(band.first_year()) }
             } else {
-              node < older and is_written(book, a, b, band.first_year())
+              node < older and has_replacement_row(book, a, b, band.first_year())
             }
         }
       }

@@ -3,8 +3,8 @@
 part proofs/meaning
 
 import ./book {
-  Book, FitNote, ModelYear, PartId, has_any_fit_row, holds, is_cross_referenced, is_recorded,
-  is_set_aside, is_written,
+  Book, FitNote, ModelYear, PartId, has_any_fit_row, holds, is_cross_referenced, is_chain_step,
+  is_set_aside, has_replacement_row,
 }
 
 // The length of a chain of rows, which has no limit.
@@ -64,7 +64,7 @@ spec fn fits_within(book: Book, part: PartId, at: ModelYear, rows: Int) -> Bool 
   if has_any_fit_row(book, part) { return has_fit_row(book, part, at) }
   if is_left_out(book, part, at) { return false }
   any older: PartId {
-    is_recorded(book, part, older, at) and fits_within(book, older, at, rows - 1)
+    is_chain_step(book, part, older, at) and fits_within(book, older, at, rows - 1)
   }
 }
 
@@ -84,7 +84,7 @@ spec fn replaces_within(
 ) -> Bool {
   if rows < 0 or not fits(book, part, at) { return false }
   part == needed or any older: PartId {
-    is_recorded(book, part, older, at) and replaces_within(book, older, needed, at, rows - 1)
+    is_chain_step(book, part, older, at) and replaces_within(book, older, needed, at, rows - 1)
   }
 }
 
@@ -107,7 +107,7 @@ pub spec fn have_same_rows(book: Book, a: ModelYear, b: ModelYear) -> Bool {
     has_fit_row(book, part, a) == has_fit_row(book, part, b)
       and has_misfit_row(book, part, a) == has_misfit_row(book, part, b)
       and every other: PartId {
-        is_recorded(book, part, other, a) == is_recorded(book, part, other, b)
+        is_chain_step(book, part, other, a) == is_chain_step(book, part, other, b)
           and is_set_aside(book, part, other, a) == is_set_aside(book, part, other, b)
       }
   }
@@ -116,5 +116,5 @@ pub spec fn have_same_rows(book: Book, a: ModelYear, b: ModelYear) -> Bool {
 // A row says that `newer` replaces `older`, and none says the reverse. This goes by the rows as
 // they were written, since one that isn't followed still mustn't be turned around.
 pub spec fn is_one_way(book: Book, newer: PartId, older: PartId, at: ModelYear) -> Bool {
-  is_written(book, newer, older, at) and not is_written(book, older, newer, at)
+  has_replacement_row(book, newer, older, at) and not has_replacement_row(book, older, newer, at)
 }

@@ -3,7 +3,7 @@ part proofs/substitutions
 
 import graph
 import ./bands { Band, are_bands_of, are_groups_of, holds_throughout }
-import ./book { Book, ModelYear, PartId, Span, is_recorded, spans_cover }
+import ./book { Book, ModelYear, PartId, Span, is_chain_step, spans_cover }
 import ./families { Catalog, Family, FamilyId, is_member }
 import ./meaning { can_all_replace, can_replace, fits, is_listed_year }
 
@@ -254,13 +254,13 @@ spec fn are_replacing(
 ) -> Bool {
   (every position in chosen {
     groups.get(position) is some(group) and any part in group {
-      any other in needed { is_recorded(book, part, other, at) }
+      any other in needed { is_chain_step(book, part, other, at) }
     }
   })
     and every other in needed {
       every group in groups {
         every part in group {
-          if is_recorded(book, part, other, at) { is_in_any(groups, chosen, part) }
+          if is_chain_step(book, part, other, at) { is_in_any(groups, chosen, part) }
         }
       }
     }
@@ -294,7 +294,7 @@ spec fn has_replacement(
   at: ModelYear,
 ) -> Bool {
   any part: PartId {
-    group_of.get(part) == group and any other in needed { is_recorded(book, part, other, at) }
+    group_of.get(part) == group and any other in needed { is_chain_step(book, part, other, at) }
   }
 }
 
@@ -307,7 +307,7 @@ fn groups_replacing(
   claim every position in result { has_replacement(book, group_of, position, needed, at) }
   claim every other in needed {
     every part, group in group_of {
-      if is_recorded(book, part, other, at) { result.has(group) }
+      if is_chain_step(book, part, other, at) { result.has(group) }
     }
   }
 
@@ -315,7 +315,7 @@ fn groups_replacing(
   for done, part in needed {
     invariant every other in needed[..done] {
       every newer, group in group_of {
-        if is_recorded(book, newer, other, at) { replacing.has(group) }
+        if is_chain_step(book, newer, other, at) { replacing.has(group) }
       }
     }
 

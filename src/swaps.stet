@@ -1,5 +1,5 @@
 // Sorts the parts that fit one model year into groups that swap both ways there.
-import ./book { Book, ModelYear, PartId, is_recorded }
+import ./book { Book, ModelYear, PartId, is_chain_step }
 import ./meaning { can_all_replace, can_replace, fits }
 
 // Each part after the first swaps both ways with an earlier one, so a chain of two-way rows
@@ -7,7 +7,7 @@ import ./meaning { can_all_replace, can_replace, fits }
 pub spec fn is_joined(book: Book, group: [PartId], at: ModelYear) -> Bool {
   every i in 1..group.size {
     any j in 0..i {
-      is_recorded(book, group[i], group[j], at) and is_recorded(book, group[j], group[i], at)
+      is_chain_step(book, group[i], group[j], at) and is_chain_step(book, group[j], group[i], at)
     }
   }
 }
@@ -92,7 +92,7 @@ proof fn swaps_with_first(book: Book, group: [PartId], at: ModelYear, i: Int) {
   claim can_replace(book, group[i], group[0], at), can_replace(book, group[0], group[i], at)
 
   prove every j in 0..i {
-    if is_recorded(book, group[i], group[j], at) and is_recorded(book, group[j], group[i], at) {
+    if is_chain_step(book, group[i], group[j], at) and is_chain_step(book, group[j], group[i], at) {
       can_replace(book, group[i], group[0], at) and can_replace(book, group[0], group[i], at)
     }
   } by {

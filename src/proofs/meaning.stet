@@ -112,7 +112,7 @@ pub proof fn fits_by_row(book: Book, part: PartId, at: ModelYear) {
 }
 
 pub proof fn fits_by_replacing(book: Book, part: PartId, older: PartId, at: ModelYear) {
-  require is_recorded(book, part, older, at), fits(book, older, at)
+  require is_chain_step(book, part, older, at), fits(book, older, at)
   require not has_any_fit_row(book, part), not is_barred(book, part, at)
   require not is_left_out(book, part, at)
   claim fits(book, part, at)
@@ -132,7 +132,7 @@ proof fn fits_by_chain(book: Book, part: PartId, at: ModelYear, length: Length) 
 // Whether `found` has each part that takes its fit straight from `older`.
 pub spec fn has_heirs_of(book: Book, at: ModelYear, found: Set<PartId>, older: PartId) -> Bool {
   every part: PartId {
-    if is_recorded(book, part, older, at) {
+    if is_chain_step(book, part, older, at) {
       found.has(part)
         or has_any_fit_row(book, part)
         or is_barred(book, part, at)
@@ -184,12 +184,12 @@ proof fn replaces_by_chain(
 }
 
 pub proof fn replaces_by_row(book: Book, part: PartId, needed: PartId, at: ModelYear) {
-  require fits(book, part, at), fits(book, needed, at), is_recorded(book, part, needed, at)
+  require fits(book, part, at), fits(book, needed, at), is_chain_step(book, part, needed, at)
   claim can_replace(book, part, needed, at)
 }
 
 proof fn add_row(book: Book, part: PartId, older: PartId, needed: PartId, at: ModelYear) {
-  require fits(book, part, at), is_recorded(book, part, older, at)
+  require fits(book, part, at), is_chain_step(book, part, older, at)
   require can_replace(book, older, needed, at)
   claim can_replace(book, part, needed, at)
 
@@ -217,7 +217,7 @@ proof fn join_chains_within(book: Book, a: PartId, b: PartId, c: PartId, at: Mod
   claim can_replace(book, a, c, at)
 
   prove every older: PartId {
-    if is_recorded(book, a, older, at) and replaces_within(book, older, b, at, rows - 1) {
+    if is_chain_step(book, a, older, at) and replaces_within(book, older, b, at, rows - 1) {
       can_replace(book, a, c, at)
     }
   } by {
@@ -253,7 +253,7 @@ spec fn have_same_chains(book: Book, a: ModelYear, b: ModelYear, rows: Int) -> B
 pub spec fn no_row_lowers(book: Book, at: ModelYear, rank: fn(PartId) -> Int) -> Bool {
   every part: PartId {
     every needed: PartId {
-      if fits(book, part, at) and fits(book, needed, at) and is_recorded(book, part, needed, at) {
+      if fits(book, part, at) and fits(book, needed, at) and is_chain_step(book, part, needed, at) {
         rank(part) >= rank(needed)
       }
     }

@@ -84,14 +84,14 @@ proof fn one_row_joins_groups(
   require can_all_replace(book, newer, newer, at), can_all_replace(book, older, needed, at)
   require every part in newer { fits(book, part, at) }, every part in older { fits(book, part, at) }
   require any a in newer {
-    any b in older { is_recorded(book, a, b, at) }
+    any b in older { is_chain_step(book, a, b, at) }
   }
 
   claim can_all_replace(book, newer, needed, at)
 
   prove every a in newer {
     every b in older {
-      if is_recorded(book, a, b, at) { can_all_replace(book, newer, needed, at) }
+      if is_chain_step(book, a, b, at) { can_all_replace(book, newer, needed, at) }
     }
   } by {
     meaning.replaces_by_row(book, a, b, at)
