@@ -2,6 +2,7 @@
 import ./book { Book, ModelYear, PartId, Span, VehicleId, is_cross_referenced }
 import ./fitting
 import ./meaning { can_all_replace, fits, have_same_rows, is_listed_year }
+import ./replacements { substitutes_match_rows }
 import ./swaps
 import ./years { Years }
 
@@ -47,7 +48,7 @@ pub spec fn are_bands_of(book: Book, bands: [Band]) -> Bool {
 
 // The bands are in order of vehicle, and then of year.
 pub fn bands_of(book: Book) -> List<Band> {
-  proved require is_cross_referenced(book)
+  proved require is_cross_referenced(book), substitutes_match_rows(book)
   claim are_bands_of(book, result)
   claim every band in result {
     every group in band.groups { swaps.is_joined(book, group, band.first_year()) }
@@ -85,16 +86,11 @@ pub fn bands_of(book: Book) -> List<Band> {
 }
 
 fn restrictions_by_vehicle(book: Book) -> Map<VehicleId, List<Span>> {
-  claim every part in book.parts {
-    every row in part.substitutes + part.set_aside {
-      if row.only_on is some(span) { result.get(span.vehicle) is some(spans) and spans.has(span) }
-    }
+  claim every row in book.replacements {
+    if row.only_on is some(span) { result.get(span.vehicle) is some(spans) and spans.has(span) }
   }
 
-  book.parts
-    .flat_map(part => part.all_given())
-    .filter_map(substitute => substitute.only_on)
-    .group_by(span => span.vehicle)
+  book.replacements.filter_map(row => row.only_on).group_by(span => span.vehicle)
 }
 
 // Whether `ranges` has the years of every row that names this vehicle.
@@ -102,10 +98,8 @@ spec fn has_every_range(book: Book, id: VehicleId, ranges: [Years]) -> Bool {
   vehicle = book.vehicles.get(Int(id)) else return false
   (every note in vehicle.fits { ranges.has(note.years) })
     and (every note in vehicle.misfits { ranges.has(note.years) })
-    and every part in book.parts {
-      every row in part.substitutes + part.set_aside {
-        if row.only_on is some(span) and span.vehicle == id { ranges.has(span.years) }
-      }
+    and every row in book.replacements {
+      if row.only_on is some(span) and span.vehicle == id { ranges.has(span.years) }
     }
 }
 
@@ -123,7 +117,7 @@ proof fn first_year_speaks_for_all(book: Book, band: Band, ranges: [Years]) {
 }
 
 fn groups_on(book: Book, at: ModelYear) -> List<List<PartId>> {
-  proved require is_cross_referenced(book)
+  proved require is_cross_referenced(book), substitutes_match_rows(book)
   claim every group in result { swaps.is_joined(book, group, at) }
   claim are_groups_of(book, result, at)
 

@@ -1,4 +1,5 @@
 // The yard's parts book, once its names have been looked up and its numbers checked.
+import ./replacements { Replacement, Substitute }
 import ./years { Year, Years }
 
 pub type PartId = index of Book.parts
@@ -20,20 +21,11 @@ pub data Lookalike { part: PartId, first_match: PartId, line: Int }
 // A row of the stock sheet: loose pieces of a part, or whole boxes of a kit.
 pub data Counted { part: PartId, count: Count }
 
-// A row of replacements.csv, as it was written. It's mutual if it says "same as".
-pub data Replacement { part: PartId, other: PartId, is_mutual: Bool, only_on: Span?, line: Int }
-
 // The span has only years in which its vehicle was made.
 pub spec fn is_listed_span(book: Book, span: Span) -> Bool {
   book.vehicles.get(Int(span.vehicle)) is some(vehicle)
     and vehicle.years.first <= span.years.first
     and span.years.last <= vehicle.years.last
-}
-
-pub spec fn replaces_on_listed_years(book: Book) -> Bool {
-  every row in book.replacements {
-    if row.only_on is some(span) { is_listed_span(book, span) }
-  }
 }
 
 pub data Vehicle {
@@ -49,8 +41,7 @@ pub data Part {
   number: Text,
   description: Text,
   has_own_fits: Bool = false,  // Whether any vehicle has a "fits" row for it.
-  substitutes: List<Substitute> = [],
-  set_aside: List<Substitute> = [],  // Loose parts given for this kit. They never stand in for it.
+  substitutes: List<Substitute> = [],  // What the rows of replacements.csv give for it.
   contents: Map<PartId, Packed> = Map(),  // Empty for a loose part.
   packed_in: List<PartId> = [],  // The kits that have it among their contents.
   depth: Size = 0,  // 0 for a loose part. A kit is one deeper than the deepest of its contents.
@@ -59,9 +50,6 @@ pub data Part {
 pub data Packed { quantity: Count, line: Int }
 
 pub fn Part.is_kit(self) -> Bool { not @contents.is_empty() }
-
-// All that the rows give for this part, whether or not it was set aside.
-pub fn Part.all_given(self) -> List<Substitute> { @substitutes + @set_aside }
 
 pub spec fn has_any_fit_row(book: Book, part: PartId) -> Bool {
   any vehicle in book.vehicles {
@@ -94,19 +82,8 @@ pub spec fn is_cross_referenced(book: Book) -> Bool {
   }
 }
 
-// A part that a row of replacements.csv says can stand in for the one that lists it.
-pub data Substitute { part: PartId, only_on: Span?, line: Int }
-
 pub spec fn is_listed_kit(book: Book, part: PartId) -> Bool {
   book.parts.get(Int(part)) is some(listed) and listed.contents.size > 0
-}
-
-pub spec fn only_kits_replace_kits(book: Book) -> Bool {
-  every needed in book.parts {
-    every row in needed.substitutes {
-      if needed.contents.size > 0 { is_listed_kit(book, row.part) }
-    }
-  }
 }
 
 // Some model years of one vehicle.
@@ -120,55 +97,6 @@ pub fn Span.overlaps(self, other: Span) -> Bool {
 
 // One model year of one vehicle.
 pub data ModelYear { vehicle: VehicleId, year: Year }
-
-pub fn Substitute.holds_on(self, at: ModelYear) -> Bool {
-  span = @only_on else return true
-  span.vehicle == at.vehicle and span.years.has(at.year)
-}
-
-// A row of replacements.csv gives `part` for `needed`, even if that's a loose part for a kit.
-pub spec fn has_replacement_row(book: Book, part: PartId, needed: PartId, at: ModelYear) -> Bool {
-  any row in book.replacements { row.gives(part, needed) and row_covers(row.only_on, at) }
-}
-
-spec fn Replacement.gives(self, part: PartId, needed: PartId) -> Bool {
-  (@part == part and @other == needed) or (@is_mutual and @part == needed and @other == part)
-}
-
-// Whether a single row, which wasn't set aside, says that `part` can stand in for `needed`.
-pub spec fn is_chain_step(book: Book, part: PartId, needed: PartId, at: ModelYear) -> Bool {
-  listed = book.parts.get(Int(needed)) else return false
-  any row in listed.substitutes { row.part == part and row_covers(row.only_on, at) }
-}
-
-pub spec fn is_set_aside(book: Book, part: PartId, needed: PartId, at: ModelYear) -> Bool {
-  listed = book.parts.get(Int(needed)) else return false
-  any row in listed.set_aside { row.part == part and row_covers(row.only_on, at) }
-}
-
-// Between them, the parts' two lists say just what the rows do.
-pub spec fn keeps_every_row(book: Book) -> Bool {
-  opaque
-  every part: PartId, needed: PartId, at: ModelYear {
-    has_replacement_row(book, part, needed, at)
-      == (is_chain_step(book, part, needed, at) or is_set_aside(book, part, needed, at))
-  }
-}
-
-spec fn row_covers(only_on: Span?, at: ModelYear) -> Bool {
-  span = only_on else return true
-  span.vehicle == at.vehicle and span.years.first <= at.year <= span.years.last
-}
-
-pub fn Book.says_replaces(self, part: PartId, needed: PartId, at: ModelYear) -> Bool {
-  claim result == is_chain_step(self, part, needed, at)
-
-  @parts[needed].substitutes.any(substitute => substitute.part == part and substitute.holds_on(at))
-}
-
-pub fn Book.is_loose_for_kit(self, part: PartId, needed: PartId) -> Bool {
-  @parts[needed].is_kit() and not @parts[part].is_kit()
-}
 
 pub fn Book.span_label(self, span: Span) -> Text {
   "{@vehicles[span.vehicle].name} {span.years.label()}"

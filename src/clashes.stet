@@ -2,10 +2,9 @@
 // knows which of the two is wrong, so the book is refused.
 part proofs/clashes
 
-import ./book {
-  Book, ModelYear, PartId, Replacement, Span, VehicleId, is_listed_span, replaces_on_listed_years,
-}
+import ./book { Book, ModelYear, PartId, Span, VehicleId, is_listed_span }
 import ./meaning { is_listed_year }
+import ./replacements { Replacement, replaces_on_listed_years }
 import ./sheets { Refusal, Sheet }
 
 // A row with no vehicle covers every year of every vehicle.

@@ -2,10 +2,11 @@
 import graph
 import ./book { Book, ModelYear, PartId, has_any_fit_row, is_cross_referenced }
 import ./meaning { fits, has_fit_row, has_heirs_of, is_barred, is_left_out, is_noted }
+import ./replacements { is_chain_step, substitutes_match_rows }
 
 // Starts from the "fits" rows, and follows replacements to parts that have no such rows.
 pub fn parts_that_fit(book: Book, at: ModelYear) -> List<PartId> {
-  proved require is_cross_referenced(book)
+  proved require is_cross_referenced(book), substitutes_match_rows(book)
 
   // These are all the parts that the records support, and no others.
   claim every part: PartId { result.has(part) == fits(book, part, at) }
@@ -45,7 +46,7 @@ pub fn parts_that_fit(book: Book, at: ModelYear) -> List<PartId> {
       invariant every part in seen_before { seen.has(part) }
       invariant are_verdicts_on(book, at, verdicts)
       invariant every row in substitutes[..done] {
-        if row.holds_on(at) {
+        if row.holds_on(at) and is_chain_step(book, row.part, older, at) {
           seen.has(row.part)
             or barred.has(row.part)
             or has_any_fit_row(book, row.part)
@@ -54,7 +55,7 @@ pub fn parts_that_fit(book: Book, at: ModelYear) -> List<PartId> {
       }
 
       newer = substitute.part
-      if not substitute.holds_on(at) or book.parts[newer].has_own_fits { continue }
+      if not substitute.is_followed(book, older, at) or book.parts[newer].has_own_fits { continue }
       if barred.has(newer) { continue }
       proof meaning.left_out_by_row_or_contents(book, newer, at)
       if book.parts[newer].is_kit() and leaves_out(book, newer, at, noted, edit verdicts) {

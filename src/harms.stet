@@ -2,13 +2,11 @@
 // would catch a mistake in meaning.stet, which the other claims would share.
 part proofs/harms
 
-import ./book {
-  Book, ModelYear, PartId, has_any_fit_row, holds, is_listed_kit, only_kits_replace_kits,
-  spans_cover,
-}
+import ./book { Book, ModelYear, PartId, has_any_fit_row, holds, is_listed_kit, spans_cover }
 import ./families { Family, has_supported_vehicles, is_member, swaps_on_all_vehicles }
 import ./loops { has_no_loops }
-import ./meaning { can_replace, fits, has_fit_row, has_misfit_row, is_listed_year, is_one_way }
+import ./meaning { can_replace, fits, has_fit_row, has_misfit_row, is_listed_year }
+import ./replacements { is_one_way }
 import ./substitutions { Offer, Substitutions, is_listed, lists_just_the_supported }
 
 // Each part is packed in the one before it.

@@ -5,11 +5,9 @@ part proofs/loops
 
 import graph
 import ./bands { Band, are_bands_of, are_groups_of, holds_throughout }
-import ./book {
-  Book, ModelYear, PartId, is_listed_kit, has_replacement_row, keeps_every_row,
-  only_kits_replace_kits,
-}
-import ./meaning { can_replace, is_listed_year, is_one_way }
+import ./book { Book, ModelYear, PartId, is_listed_kit }
+import ./meaning { can_replace, is_listed_year }
+import ./replacements { has_replacement_row, is_loose_for_kit, is_one_way, substitutes_match_rows }
 import ./sheets { Refusal, Sheet }
 
 // The replacements that hold in one band. Its nodes are positions in `parts`.
@@ -37,7 +35,7 @@ pub spec fn has_no_loops(book: Book) -> Bool {
 }
 
 pub fn refuse_loops(book: Book, bands: [Band]) {
-  proved require are_bands_of(book, bands), keeps_every_row(book), only_kits_replace_kits(book)
+  proved require are_bands_of(book, bands), substitutes_match_rows(book)
   claim if succeeds { has_no_loops(book) }
 
   var mistakes = Map<Int, Text>()
@@ -50,7 +48,7 @@ pub fn refuse_loops(book: Book, bands: [Band]) {
 
     links = links_in(book, band)
     tangles = links.tangles()
-    contradicted = links.contradicted(tangles)
+    contradicted = links.contradicted(book, tangles)
     proof if contradicted.is_empty() { order_rules_out_loops(book, band, links, tangles) }
     for (newer, older) in contradicted {
       line = links.lines[(newer, older)]
@@ -94,7 +92,7 @@ spec fn Links.has_every_step(self, book: Book) -> Bool {
 }
 
 fn links_in(book: Book, band: Band) -> Links {
-  proved require keeps_every_row(book)
+  proved require substitutes_match_rows(book)
   claim result.are_those_of(book, band), result.has_every_step(book)
 
   parts = band.parts()
@@ -110,7 +108,7 @@ fn links_in(book: Book, band: Band) -> Links {
       }
     }
 
-    substitutes = book.parts[part].all_given()
+    substitutes = book.parts[part].substitutes
     for done, substitute in substitutes {
       invariant every a, newer in nodes {
         every node, b in parts {
@@ -132,7 +130,7 @@ fn links_in(book: Book, band: Band) -> Links {
   // Where a kit and a loose part swap both ways, only the kit for the loose part counts. So a kit
   // may be the same as both an old part and its replacement.
   steps = lines.keys().filter(((newer, older)) => {
-    not (book.is_loose_for_kit(parts[newer], parts[older]) and lines.has((older, newer)))
+    not (is_loose_for_kit(book, parts[newer], parts[older]) and lines.has((older, newer)))
   })
 
   replaces = graph.Graph.from_edges(parts.size, steps)
@@ -166,24 +164,14 @@ spec fn Links.one_way_links_leave(self, tangles: [u32]) -> Bool {
 }
 
 // Returns one of the one-way links from each tangle that has any. All of them would repeat the
-// same loop many times over.
-fn Links.contradicted(self, tangles: [u32]) -> List<(Int, Int)> {
+// same loop many times over. For one older part, a row that a chain follows is preferred.
+fn Links.contradicted(self, book: Book, tangles: [u32]) -> List<(Int, Int)> {
   claim if result.is_empty() { @one_way_links_leave(tangles) }
 
-  var found = Map<u32, (Int, Int)>()
-  for (newer, older), _ in @lines {
-    invariant every (a, b), _ in @lines {
-      if found.is_empty() and not _rest.has((a, b)) {
-        @lines.has((b, a)) or tangles.get(a) != tangles.get(b)
-      }
-    }
-
-    if tangles[newer] == tangles[older] and not @lines.has((older, newer)) {
-      _ = found.get_or_insert(tangles[newer], (newer, older))
-    }
-  }
-
-  found.values()
+  on_loops = @lines.keys()
+    .filter(((newer, older)) => tangles[newer] == tangles[older] and not @lines.has((older, newer)))
+    .sorted_by(((newer, older)) => (older, is_loose_for_kit(book, @parts[newer], @parts[older])))
+  on_loops.group_by(((newer, _)) => tangles[newer]).map((_, links) => links[0])
 }
 
 fn Links.chain(self, book: Book, from: Int, to: Int) -> Text {

@@ -2,10 +2,8 @@
 // none of them calls the code that's being judged.
 part proofs/meaning
 
-import ./book {
-  Book, FitNote, ModelYear, PartId, has_any_fit_row, holds, is_cross_referenced, is_chain_step,
-  is_set_aside, has_replacement_row,
-}
+import ./book { Book, FitNote, ModelYear, PartId, has_any_fit_row, holds, is_cross_referenced }
+import ./replacements { has_replacement_row, is_chain_step }
 
 // The length of a chain of rows, which has no limit.
 spec data Length { rows: Int }
@@ -107,14 +105,7 @@ pub spec fn have_same_rows(book: Book, a: ModelYear, b: ModelYear) -> Bool {
     has_fit_row(book, part, a) == has_fit_row(book, part, b)
       and has_misfit_row(book, part, a) == has_misfit_row(book, part, b)
       and every other: PartId {
-        is_chain_step(book, part, other, a) == is_chain_step(book, part, other, b)
-          and is_set_aside(book, part, other, a) == is_set_aside(book, part, other, b)
+        has_replacement_row(book, part, other, a) == has_replacement_row(book, part, other, b)
       }
   }
-}
-
-// A row says that `newer` replaces `older`, and none says the reverse. This goes by the rows as
-// they were written, since one that isn't followed still mustn't be turned around.
-pub spec fn is_one_way(book: Book, newer: PartId, older: PartId, at: ModelYear) -> Bool {
-  has_replacement_row(book, newer, older, at) and not has_replacement_row(book, older, newer, at)
 }

@@ -4,6 +4,7 @@ import ./bands { Band }
 import ./book { Book, PartId, Span }
 import ./families { Catalog }
 import ./fitting
+import ./replacements { is_loose_for_kit }
 import ./sheets { Sheet }
 
 // A row that ties `part` to `other`, on vehicles where only `other` is known to fit.
@@ -11,7 +12,7 @@ data Gap { line: Int, part: PartId, other: PartId }
 
 pub fn queries(book: Book, bands: [Band], catalog: Catalog) -> List<Text> {
   unfitted_parts(book, catalog)
-    + rows_set_aside(book)
+    + loose_parts_for_kits(book)
     + unused_rows(book, catalog)
     + replacement_gaps(book, bands)
     + kit_gaps(book, bands)
@@ -26,10 +27,11 @@ fn unfitted_parts(book: Book, catalog: Catalog) -> List<Text> {
     )
 }
 
-fn rows_set_aside(book: Book) -> List<Text> {
+fn loose_parts_for_kits(book: Book) -> List<Text> {
   var reasons = Map<Int, Text>()
-  for kit in book.parts {
-    for row in kit.set_aside {
+  for id: PartId, kit in book.parts {
+    for row in kit.substitutes {
+      if not is_loose_for_kit(book, row.part, id) { continue }
       loose = book.parts[row.part].number
       reasons[row.line] = "{loose} is a loose part, so it isn't offered for the kit {kit.number}"
     }
@@ -45,6 +47,7 @@ fn unused_rows(book: Book, catalog: Catalog) -> List<Text> {
   for needed: PartId, listed in book.parts {
     for row in listed.substitutes {
       span = row.only_on else continue
+      if is_loose_for_kit(book, row.part, needed) { continue }
       if catalog.vehicles_for(needed).any(known => known.overlaps(span)) {
         used.add(row.line)
       } else if not reasons.has(row.line) {
@@ -66,7 +69,9 @@ fn replacement_gaps(book: Book, bands: [Band]) -> List<Text> {
     barred = fitting.ruled_out(book, at)
     for other in fits {
       for row in book.parts[other].substitutes {
-        if row.holds_on(at) and not fits.has(row.part) and not barred.has(row.part) {
+        if row.is_followed(book, other, at)
+            and not fits.has(row.part)
+            and not barred.has(row.part) {
           add_gap(edit gaps, Gap { line: row.line, part: row.part, other }, band.span)
         }
       }

@@ -2,11 +2,11 @@
 import graph
 import unicode
 import ./book {
-  Book, Count, Counted, FitNote, Lookalike, Packed, Part, PartId, Replacement, Span, Substitute,
-  Vehicle, VehicleId, is_cross_referenced, keeps_every_row, only_kits_replace_kits,
-  replaces_on_listed_years,
+  Book, Count, Counted, FitNote, Lookalike, Packed, Part, PartId, Span, Vehicle, VehicleId,
+  is_cross_referenced,
 }
 import ./clashes
+import ./replacements { Replacement, replaces_on_listed_years, substitutes_match_rows }
 import ./sheets { Mistake, Refusal, Row, Sheet }
 import ./years { Year, Years }
 
@@ -24,8 +24,7 @@ type Draft {
   claim is_indexed_by_name(@book, @part_ids)
   claim is_indexed_by_bare_key(@book, @parts_by_bare_key)
   claim is_cross_referenced(@book)
-  claim keeps_every_row(@book)
-  claim only_kits_replace_kits(@book)
+  claim substitutes_match_rows(@book)
   claim replaces_on_listed_years(@book)
 
   // A key with several entries really does match more than one part.
@@ -34,8 +33,7 @@ type Draft {
 pub fn read_book(texts: Map<Sheet, Text>) -> Book {
   claim if succeeds {
     is_cross_referenced(result)
-      and keeps_every_row(result)
-      and only_kits_replace_kits(result)
+      and substitutes_match_rows(result)
       and clashes.has_no_clashes(result)
   }
 
@@ -43,27 +41,15 @@ pub fn read_book(texts: Map<Sheet, Text>) -> Book {
 
   // The names come first, since one mistake there would be echoed by every row that uses the name.
   draft.add_sheets([:vehicles, :parts], texts)
-
-  // Kits come before replacements, which have to know whether a part is one.
   draft.add_sheets([:fits, :kits, :replacements, :stock], texts)
   draft.measure_kit_depths()
   clashes.refuse_clashes(draft.book)
   draft.book
 }
 
-spec fn has_no_replacements(read: Book) -> Bool {
-  every part in read.parts { part.substitutes.size == 0 }
-}
-
 fn Draft.add_sheets(edit self, chosen: [Sheet], texts: Map<Sheet, Text>) {
-  proved require has_no_replacements(@book)
-  proved require every at, sheet in chosen { sheet != :kits or not chosen[..at].has(:replacements) }
-  claim chosen.has(:replacements) or has_no_replacements(@book)
-
   var mistakes = List<Text>()
-  for at, sheet in chosen {
-    invariant chosen[..at].has(:replacements) or has_no_replacements(@book)
-
+  for sheet in chosen {
     text = texts.get(sheet) else panic("the caller loads every sheet")
     mistakes += sheets.each_row(sheet.layout(), text, row => @add_row(sheet, row))
   }
@@ -72,9 +58,6 @@ fn Draft.add_sheets(edit self, chosen: [Sheet], texts: Map<Sheet, Text>) {
 }
 
 fn Draft.add_row(edit self, sheet: Sheet, row: Row) {
-  proved require sheet != :kits or has_no_replacements(@book)
-  claim if sheet != :replacements and has_no_replacements(old @book) { has_no_replacements(@book) }
-
   match sheet {
     :vehicles => @add_vehicle(row)
     :parts => @add_part(row)
@@ -135,24 +118,11 @@ fn Draft.add_replacement(edit self, row: Row) {
 
   is_restricted = ["vehicle", "from", "to"].any(column => not row.cell(column).is_empty())
   only_on: Span? = if is_restricted { @span_in(row) } else { none }
-  @book.replacements.push(Replacement { part, other, is_mutual, only_on, line: row.line })
-  add_substitute(edit @book, other, Substitute { part, only_on, line: row.line })
-  if is_mutual {
-    add_substitute(edit @book, part, Substitute { part: other, only_on, line: row.line })
-  }
-}
-
-fn add_substitute(edit read: Book, needed: PartId, substitute: Substitute) {
-  if read.is_loose_for_kit(substitute.part, needed) {
-    read.parts[needed].set_aside.push(substitute)
-  } else {
-    read.parts[needed].substitutes.push(substitute)
-  }
+  replacement = Replacement { part, other, is_mutual, only_on, line: row.line }
+  replacements.add_replacement(edit @book, replacement)
 }
 
 fn Draft.add_kit_content(edit self, row: Row) {
-  proved require has_no_replacements(@book)
-
   kit = @part_in(row, "kit")
   part = @part_in(row, "part")
   quantity = parse_count(row.filled_cell("quantity"))

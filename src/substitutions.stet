@@ -3,9 +3,10 @@ part proofs/substitutions
 
 import graph
 import ./bands { Band, are_bands_of, are_groups_of, holds_throughout }
-import ./book { Book, ModelYear, PartId, Span, is_chain_step, spans_cover }
+import ./book { Book, ModelYear, PartId, Span, spans_cover }
 import ./families { Catalog, Family, FamilyId, is_member }
 import ./meaning { can_all_replace, can_replace, fits, is_listed_year }
+import ./replacements { is_chain_step, substitutes_match_rows }
 
 // The vehicles on which a substitute will do.
 pub data Substitution { one_way: List<Span> = [], either_way: List<Span> = [] }
@@ -62,7 +63,7 @@ pub spec fn either_way_is_true(book: Book, families: [Family], found: Substituti
 }
 
 pub fn substitutions_in(book: Book, bands: [Band], catalog: Catalog) -> Substitutions {
-  proved require are_bands_of(book, bands)
+  proved require are_bands_of(book, bands), substitutes_match_rows(book)
   claim lists_just_the_supported(book, catalog.families, result)
   claim either_way_is_true(book, catalog.families, result)
 
@@ -81,7 +82,8 @@ pub fn substitutions_in(book: Book, bands: [Band], catalog: Catalog) -> Substitu
 }
 
 fn add_band(edit found: Substitutions, book: Book, band: Band, catalog: Catalog) {
-  proved require holds_throughout(book, band), either_way_is_true(book, catalog.families, found)
+  proved require substitutes_match_rows(book), holds_throughout(book, band)
+  proved require either_way_is_true(book, catalog.families, found)
   claim either_way_is_true(book, catalog.families, found)
   claim every offer: Offer {
     is_listed(found, offer)
@@ -222,7 +224,7 @@ spec fn are_stand_ins(
 
 // For each of the band's groups, the groups that can stand in for it, including itself.
 fn stand_ins_by_group(book: Book, band: Band) -> List<List<Int>> {
-  proved require are_groups_of(book, band.groups, band.first_year())
+  proved require substitutes_match_rows(book), are_groups_of(book, band.groups, band.first_year())
   claim result.size == band.groups.size
   claim every at, group in band.groups {
     are_stand_ins(book, band.groups, result[at], group, band.first_year())
@@ -268,6 +270,7 @@ spec fn are_replacing(
 
 // For each of the band's groups, the groups with a part that directly replaces one of its own.
 fn replacing_groups(book: Book, band: Band) -> List<List<Int>> {
+  proved require substitutes_match_rows(book)
   claim result.size == band.groups.size
   claim every at, group in band.groups {
     are_replacing(book, band.groups, result[at], group, band.first_year())
@@ -304,6 +307,7 @@ fn groups_replacing(
   group_of: Map<PartId, Int>,
   at: ModelYear,
 ) -> List<Int> {
+  proved require substitutes_match_rows(book)
   claim every position in result { has_replacement(book, group_of, position, needed, at) }
   claim every other in needed {
     every part, group in group_of {
@@ -324,14 +328,18 @@ fn groups_replacing(
     for rows_done, substitute in substitutes {
       invariant every group in before { replacing.has(group) }
       invariant every row in substitutes[..rows_done] {
-        if row.holds_on(at) and group_of.get(row.part) is some(group) { replacing.has(group) }
+        if row.holds_on(at)
+            and is_chain_step(book, row.part, part, at)
+            and group_of.get(row.part) is some(group) {
+          replacing.has(group)
+        }
       }
 
       invariant every position in replacing {
         has_replacement(book, group_of, position, needed, at)
       }
 
-      if substitute.holds_on(at) and group_of.get(substitute.part) is some(other) {
+      if substitute.is_followed(book, part, at) and group_of.get(substitute.part) is some(other) {
         replacing.add(other)
       }
     }

@@ -1,6 +1,7 @@
 // Sorts the parts that fit one model year into groups that swap both ways there.
-import ./book { Book, ModelYear, PartId, is_chain_step }
+import ./book { Book, ModelYear, PartId }
 import ./meaning { can_all_replace, can_replace, fits }
+import ./replacements { is_chain_step, replaces_directly, substitutes_match_rows }
 
 // Each part after the first swaps both ways with an earlier one, so a chain of two-way rows
 // joins any two of them without leaving the group.
@@ -13,6 +14,7 @@ pub spec fn is_joined(book: Book, group: [PartId], at: ModelYear) -> Bool {
 }
 
 pub fn swap_groups(book: Book, fitting: [PartId], at: ModelYear) -> List<List<PartId>> {
+  proved require substitutes_match_rows(book)
   claim every group in result { is_joined(book, group, at) }
   claim every group in result {
     every part in group { fitting.has(part) }
@@ -38,6 +40,12 @@ pub fn swap_groups(book: Book, fitting: [PartId], at: ModelYear) -> List<List<Pa
   groups
 }
 
+// The group's parts were all in `before`, and `left` has just the others.
+spec fn is_taken_from(before: Set<PartId>, group: [PartId], left: Set<PartId>) -> Bool {
+  (every part in group { before.has(part) })
+    and every part: PartId { left.has(part) == (before.has(part) and not group.has(part)) }
+}
+
 // Moves `first`, and all that swaps both ways with it, out of `ungrouped`.
 fn take_group(
   book: Book,
@@ -45,23 +53,26 @@ fn take_group(
   edit ungrouped: Set<PartId>,
   at: ModelYear,
 ) -> List<PartId> {
+  proved require substitutes_match_rows(book)
   require ungrouped.has(first)
   claim is_joined(book, result, at)
-  claim every part in result { (old ungrouped).has(part) }
-  claim result.has(first)
-  claim every part: PartId {
-    ungrouped.has(part) == ((old ungrouped).has(part) and not result.has(part))
-  }
+  claim result.has(first), is_taken_from(old ungrouped, result, ungrouped)
 
   var group: List<PartId> = [first], next = 0
   _ = ungrouped.swap_remove(first)
   while next < group.size {
+    invariant is_joined(book, group, at) and is_taken_from(old ungrouped, group, ungrouped)
+
     member = group[next]
     for substitute in book.parts[member].substitutes {
+      invariant is_joined(book, group, at) and is_taken_from(old ungrouped, group, ungrouped)
+      invariant next < group.size and group[next] == member
+
       other = substitute.part
       if ungrouped.has(other)
-          and substitute.holds_on(at)
-          and book.says_replaces(member, other, at) {
+          and substitute.is_followed(book, member, at)
+          and replaces_directly(book, member, other, at) {
+        prove is_chain_step(book, other, member, at)
         _ = ungrouped.swap_remove(other)
         group.push(other)
       }

@@ -2,7 +2,7 @@
 part of harms
 
 pub proof fn all_is_safe(book: Book, families: [Family], found: Substitutions) {
-  require has_no_loops(book), only_kits_replace_kits(book)
+  require has_no_loops(book)
   require every family in families {
     has_supported_vehicles(book, family) and swaps_on_all_vehicles(book, family)
   }
@@ -18,7 +18,7 @@ pub proof fn all_is_safe(book: Book, families: [Family], found: Substitutions) {
 }
 
 proof fn offer_is_safe(book: Book, families: [Family], found: Substitutions, offer: Offer) {
-  require has_no_loops(book), only_kits_replace_kits(book)
+  require has_no_loops(book)
   require every family in families {
     has_supported_vehicles(book, family) and swaps_on_all_vehicles(book, family)
   }
@@ -54,7 +54,7 @@ proof fn one_chain_serves_all(
   b: PartId,
   at: ModelYear,
 ) {
-  require has_no_loops(book), only_kits_replace_kits(book), is_listed_year(book, at)
+  require has_no_loops(book), is_listed_year(book, at)
   require has_supported_vehicles(book, source), swaps_on_all_vehicles(book, source)
   require has_supported_vehicles(book, needed), swaps_on_all_vehicles(book, needed)
   require source.parts.has(a), needed.parts.has(b), can_replace(book, a, b, at)
@@ -71,7 +71,7 @@ proof fn one_chain_serves_all(
 }
 
 proof fn chain_is_safe(book: Book, part: PartId, needed: PartId, at: ModelYear) {
-  require has_no_loops(book), only_kits_replace_kits(book)
+  require has_no_loops(book)
   require is_listed_year(book, at), can_replace(book, part, needed, at)
   claim is_safe_swap(book, part, needed, at)
 

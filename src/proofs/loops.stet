@@ -3,7 +3,7 @@ part of loops
 
 proof fn order_rules_out_loops(book: Book, band: Band, links: Links, tangles: [u32]) {
   require holds_throughout(book, band), links.are_those_of(book, band)
-  require keeps_every_row(book), only_kits_replace_kits(book), links.has_every_step(book)
+  require links.has_every_step(book)
   require links.go_down(tangles), links.one_way_links_leave(tangles)
   claim every at: ModelYear {
     if band.span.covers(at) { has_no_way_back(book, at) }
@@ -25,7 +25,7 @@ proof fn order_rules_out_loops_on(
   at: ModelYear,
 ) {
   require are_groups_of(book, band.groups, at), meaning.have_same_rows(book, band.first_year(), at)
-  require keeps_every_row(book), only_kits_replace_kits(book), links.has_every_step(book)
+  require links.has_every_step(book)
   require links.are_those_of(book, band), links.go_down(tangles), links.one_way_links_leave(tangles)
   claim has_no_way_back(book, at)
 
