@@ -5,18 +5,18 @@ part proofs/loops
 
 import graph
 import ./bands { Band, are_bands_of, are_groups_of, holds_throughout }
-import ./book { Book, ModelYear, PartId, is_listed_kit }
+import ./book { Book, ModelYear, PartId }
 import ./meaning { can_replace, is_listed_year }
-import ./replacements { has_replacement_row, is_loose_for_kit, is_one_way, substitutes_match_rows }
+import ./replacements {
+  counts_in_loops, has_replacement_row, is_loose_for_kit, is_one_way, substitutes_match_rows,
+}
 import ./sheets { Refusal, Sheet }
 
-// The replacements that hold in one band. Its nodes are positions in `parts`.
+// The rows that hold in one band, as links between nodes. A node is a position in `parts`.
 type Links {
   parts: List<PartId>,
   nodes: Map<PartId, Int>,
   lines: Map<(Int, Int), Int>,  // For (a, b), the first line that says a replaces b.
-  steps: List<(Int, Int)>,      // The links that a chain may follow, which are the graph's edges.
-  replaces: graph.Graph,
 }
 
 pub spec fn has_no_way_back(book: Book, at: ModelYear) -> Bool {
@@ -47,7 +47,8 @@ pub fn refuse_loops(book: Book, bands: [Band]) {
     }
 
     links = links_in(book, band)
-    tangles = links.tangles()
+    routes = links.routes(book)
+    tangles = links.tangles(book, band, routes)
     contradicted = links.contradicted(book, tangles)
     proof if contradicted.is_empty() { order_rules_out_loops(book, band, links, tangles) }
     for (newer, older) in contradicted {
@@ -57,7 +58,7 @@ pub fn refuse_loops(book: Book, bands: [Band]) {
           line,
           "{links.number(book, newer)} replaces {links.number(book, older)} one way only, "
             + "but on {book.span_label(band.span)} other rows lead back: "
-            + "{links.chain(book, older, newer)}",
+            + "{links.chain(book, routes, older, newer)}",
         )
       })
     }
@@ -73,6 +74,7 @@ spec fn Links.are_those_of(self, book: Book, band: Band) -> Bool {
   (every group in band.groups {
     every part in group { @nodes.has(part) }
   })
+    and (every part, node in @nodes { @parts.get(node) == part })
     and every a, newer in @nodes {
       every b, older in @nodes {
         @lines.has((newer, older)) == has_replacement_row(book, a, b, band.first_year())
@@ -80,20 +82,9 @@ spec fn Links.are_those_of(self, book: Book, band: Band) -> Bool {
     }
 }
 
-// A link is only left out of the steps if it goes both ways, and gives a loose part for a kit.
-spec fn Links.has_every_step(self, book: Book) -> Bool {
-  every a, newer in @nodes {
-    every b, older in @nodes {
-      if @lines.has((newer, older)) and not @steps.has((newer, older)) {
-        @lines.has((older, newer)) and is_listed_kit(book, b) and not is_listed_kit(book, a)
-      }
-    }
-  }
-}
-
 fn links_in(book: Book, band: Band) -> Links {
   proved require substitutes_match_rows(book)
-  claim result.are_those_of(book, band), result.has_every_step(book)
+  claim result.are_those_of(book, band)
 
   parts = band.parts()
   var nodes = Map<PartId, Int>(), lines = Map<(Int, Int), Int>()
@@ -127,31 +118,43 @@ fn links_in(book: Book, band: Band) -> Links {
     }
   }
 
-  // Where a kit and a loose part swap both ways, only the kit for the loose part counts. So a kit
-  // may be the same as both an old part and its replacement.
-  steps = lines.keys().filter(((newer, older)) => {
-    not (is_loose_for_kit(book, parts[newer], parts[older]) and lines.has((older, newer)))
-  })
-
-  replaces = graph.Graph.from_edges(parts.size, steps)
-    else panic("every link is between two of the band's parts")
-  Links { parts, nodes, lines, steps, replaces }
+  Links { parts, nodes, lines }
 }
 
-spec fn Links.go_down(self, tangles: [u32]) -> Bool {
-  every (newer, older) in @steps {
-    tangles.get(newer) is some(from) and tangles.get(older) is some(to) and from >= to
+// Whether the link is one that `counts_in_loops`.
+fn Links.counts(self, book: Book, newer: Int, older: Int) -> Bool {
+  not is_loose_for_kit(book, @parts[newer], @parts[older]) or not @lines.has((older, newer))
+}
+
+// The graph of the links that count.
+fn Links.routes(self, book: Book) -> graph.Graph {
+  edges = @lines.keys().filter(((newer, older)) => @counts(book, newer, older))
+  graph.Graph.from_edges(@parts.size, edges)
+    else panic("every link is between two of the band's parts")
+}
+
+// No row that counts leads to a higher number.
+spec fn Links.go_down(self, book: Book, band: Band, tangles: [u32]) -> Bool {
+  every a, newer in @nodes {
+    every b, older in @nodes {
+      if counts_in_loops(book, a, b, band.first_year()) {
+        tangles.get(newer) is some(from) and tangles.get(older) is some(to) and from >= to
+      }
+    }
   }
 }
 
 // Gives each node a number, which it shares with those that it's on a loop with. The graph package
 // doesn't prove the order of these numbers, and our proof rests on it, so it's checked here.
-fn Links.tangles(self) -> List<u32> {
-  claim @go_down(result)
+fn Links.tangles(self, book: Book, band: Band, routes: graph.Graph) -> List<u32> {
+  proved require @are_those_of(book, band)
+  claim @go_down(book, band, result)
 
-  tangles = @replaces.strongly_connected_components().labels
-  for (newer, older) in @steps {
-    if tangles[newer] < tangles[older] { panic("no step leads to a higher component") }
+  tangles = routes.strongly_connected_components().labels
+  for (newer, older), _ in @lines {
+    if tangles[newer] < tangles[older] and @counts(book, newer, older) {
+      panic("no link that counts leads to a higher component")
+    }
   }
 
   tangles
@@ -174,17 +177,17 @@ fn Links.contradicted(self, book: Book, tangles: [u32]) -> List<(Int, Int)> {
   on_loops.group_by(((newer, _)) => tangles[newer]).map((_, links) => links[0])
 }
 
-fn Links.chain(self, book: Book, from: Int, to: Int) -> Text {
-  path = @replaces.shortest_path(from, node => node == to) else panic("both are on a loop")
-  var steps = List<Text>()
+fn Links.chain(self, book: Book, routes: graph.Graph, from: Int, to: Int) -> Text {
+  path = routes.shortest_path(from, node => node == to) else panic("both are on a loop")
+  var clauses = List<Text>()
   for i in 1..path.size {
     (newer, older) = (path[i - 1], path[i])
-    steps.push(
+    clauses.push(
       "{@number(book, newer)} replaces {@number(book, older)} (line {@lines[(newer, older)]})"
     )
   }
 
-  steps.join(" and ")
+  clauses.join(" and ")
 }
 
 fn Links.number(self, book: Book, node: Int) -> Text { book.parts[@parts[node]].number }

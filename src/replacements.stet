@@ -28,6 +28,12 @@ pub spec fn is_one_way(book: Book, newer: PartId, older: PartId, at: ModelYear) 
   has_replacement_row(book, newer, older, at) and not has_replacement_row(book, older, newer, at)
 }
 
+// The check for loops goes by this row. Where a kit and a loose part swap both ways, only the kit
+// for the loose part counts, so a kit may be the same as both an old part and its replacement.
+pub spec fn counts_in_loops(book: Book, part: PartId, needed: PartId, at: ModelYear) -> Bool {
+  is_chain_step(book, part, needed, at) or is_one_way(book, part, needed, at)
+}
+
 spec fn Replacement.gives(self, part: PartId, needed: PartId) -> Bool {
   (@part == part and @other == needed) or (@is_mutual and @part == needed and @other == part)
 }

@@ -3,8 +3,7 @@ part of loops
 
 proof fn order_rules_out_loops(book: Book, band: Band, links: Links, tangles: [u32]) {
   require holds_throughout(book, band), links.are_those_of(book, band)
-  require links.has_every_step(book)
-  require links.go_down(tangles), links.one_way_links_leave(tangles)
+  require links.go_down(book, band, tangles), links.one_way_links_leave(tangles)
   claim every at: ModelYear {
     if band.span.covers(at) { has_no_way_back(book, at) }
   } by {
@@ -25,8 +24,9 @@ proof fn order_rules_out_loops_on(
   at: ModelYear,
 ) {
   require are_groups_of(book, band.groups, at), meaning.have_same_rows(book, band.first_year(), at)
-  require links.has_every_step(book)
-  require links.are_those_of(book, band), links.go_down(tangles), links.one_way_links_leave(tangles)
+  require links.are_those_of(book, band),
+    links.go_down(book, band, tangles),
+    links.one_way_links_leave(tangles)
   claim has_no_way_back(book, at)
 
   prove every part: PartId {
