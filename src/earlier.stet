@@ -1,9 +1,9 @@
 // Turns the text of an earlier run's CSV files into an Inventory, or refuses them with a list of
 // their mistakes.
 import unicode
+import ./cells { years_in }
 import ./codes { Code, code_label }
 import ./inventory { Coded, Inventory, Stocked, has_no_retired_in_use }
-import ./reading { years_in }
 import ./sheets { Layout, Mistake, Refusal, Row }
 
 pub table Export  | header: Str {

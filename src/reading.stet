@@ -1,14 +1,14 @@
 // Turns the text of the sheets into a Book, or refuses it with a list of its mistakes.
-import graph
 import unicode
 import ./book {
-  Book, Count, Counted, FitNote, Lookalike, Packed, Part, PartId, Span, Vehicle, VehicleId,
+  Book, Counted, FitNote, Lookalike, Packed, Part, PartId, Span, Vehicle, VehicleId,
   is_cross_referenced,
 }
+import ./cells { model_years_in, parse_count, years_in }
 import ./clashes
+import ./nesting
 import ./replacements { Replacement, replaces_on_listed_years, substitutes_match_rows }
 import ./sheets { Mistake, Refusal, Row, Sheet }
-import ./years { Year, Years }
 
 // Every kind of space is a plain one by the time that a cell is read.
 const separators = ascii_set("-./ ")
@@ -42,7 +42,7 @@ pub fn read_book(texts: Map<Sheet, Text>) -> Book {
   // The names come first, since one mistake there would be echoed by every row that uses the name.
   draft.add_sheets([:vehicles, :parts], texts)
   draft.add_sheets([:fits, :kits, :replacements, :stock], texts)
-  draft.measure_kit_depths()
+  nesting.measure_kit_depths(edit draft.book)
   clashes.refuse_clashes(draft.book)
   draft.book
 }
@@ -140,28 +140,6 @@ fn Draft.add_stock(edit self, row: Row) {
   @book.stock.push(Counted { part, count: parse_count(row.filled_cell("count")) })
 }
 
-fn Draft.measure_kit_depths(edit self) {
-  holds = graph.Graph.of(@book.parts, (edges, part) => {
-    for inner, _ in part.contents { edges.add(Int(inner)) }
-  })
-
-  innermost_first = holds.reverse_toposort() catch cycle {
-    fail Refusal { mistakes: [kit_inside_itself(@book, cycle)] }
-  }
-
-  for at in innermost_first {
-    depths = @book.parts[at].contents.map((inner, _) => @book.parts[inner].depth)
-    if depths.max() is some(deepest) { @book.parts[at].depth = deepest + 1 }
-  }
-}
-
-fn kit_inside_itself(read: Book, cycle: graph.Cycle) -> Text {
-  ring = (cycle.nodes + [cycle.nodes[0]]).map(node => PartId.at(read.parts, node))
-  numbers = ring.map(part => "{read.parts[part].number}")
-  line = read.parts[ring[0]].contents[ring[1]].line
-  Sheet.kits.remark(line, "a kit can't be inside itself: {numbers.join(" holds ")}")
-}
-
 // Two numbers have the same bare key if they differ only in case and separators.
 fn bare_key(number: Str) -> Text { unicode.name_key(number.split_in(separators).join("")) }
 
@@ -225,45 +203,9 @@ fn Draft.part_in(self, row: Row, column: Str) -> PartId {
   fail Mistake { message: "part '{number}' could be {choices}, so type it as parts.csv does" }
 }
 
-// An empty year stands for the vehicle's first or last.
 fn Draft.span_in(self, row: Row) -> Span {
   name = row.filled_cell("vehicle")
   id = @vehicle_ids.get(unicode.name_key(name))
     else fail Mistake { message: "vehicle '{name}' isn't in vehicles.csv" }
-  vehicle = @book.vehicles[id]
-  first = model_year(vehicle, row.cell("from")) else vehicle.years.first
-  last = model_year(vehicle, row.cell("to")) else vehicle.years.last
-  Span { vehicle: id, years: ordered_years(first, last) }
-}
-
-fn model_year(vehicle: Vehicle, cell: Str) -> Year? {
-  if cell.is_empty() { return none }
-  year = parse_year(cell)
-  if not vehicle.years.has(year) {
-    fail Mistake { message: "{year} is outside {vehicle.name}'s years, {vehicle.years.label()}" }
-  }
-
-  year
-}
-
-pub fn years_in(row: Row) -> Years {
-  ordered_years(parse_year(row.filled_cell("from")), parse_year(row.filled_cell("to")))
-}
-
-fn parse_year(cell: Str) -> Year {
-  if cell.parse_digits(10) is some(number) and Year.of(number) is some(year) { return year }
-  fail Mistake { message: "'{cell}' isn't a four-digit year" }
-}
-
-fn ordered_years(first: Year, last: Year) -> Years {
-  if first > last {
-    fail Mistake { message: "the years {first} to {last} run backward" }
-  }
-
-  Years { first, last }
-}
-
-fn parse_count(cell: Str) -> Count {
-  if cell.parse_digits(10) is some(number) and Count.of(number) is some(count) { return count }
-  fail Mistake { message: "'{cell}' isn't a whole number from 0 to {Int.max_value()}" }
+  Span { vehicle: id, years: model_years_in(row, @book.vehicles[id]) }
 }
