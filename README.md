@@ -164,8 +164,8 @@ These are proved of the families and the substitutions. The claims are on `remod
   same parts, unless it's a narrower exception to that row. It's proved in
   [src/clashes.stet](src/clashes.stet) that this check refuses no other book.
 
-These are proved of looking up a part's number. The claims are on `Draft.part_in` in
-[src/reading.stet](src/reading.stet).
+These are proved of looking up a part's number. The claims are on `PartNumbers.part_in` in
+[src/part_numbers.stet](src/part_numbers.stet).
 - A number is only taken for a part that it matches. That matching ignores case and separators, and
   nothing else, is only tested.
 - One that's punctuated as in parts.csv names that part. Any other is accepted just when it matches

@@ -1,34 +1,25 @@
 // Turns the text of the sheets into a Book, or refuses it with a list of its mistakes.
 import unicode
 import ./book {
-  Book, Counted, FitNote, Lookalike, Packed, Part, PartId, Span, Vehicle, VehicleId,
-  is_cross_referenced,
+  Book, Counted, FitNote, Packed, PartId, Span, Vehicle, VehicleId, is_cross_referenced,
 }
 import ./cells { model_years_in, parse_count, years_in }
 import ./clashes
 import ./nesting
+import ./part_numbers { PartNumbers }
 import ./replacements { Replacement, replaces_on_listed_years, substitutes_match_rows }
 import ./sheets { Mistake, Refusal, Row, Sheet }
 
-// Every kind of space is a plain one by the time that a cell is read.
-const separators = ascii_set("-./ ")
-
-// The book so far, with its vehicles and parts by the keys of their names.
+// The book so far, with what's needed to look its vehicles and parts up by name.
 type Draft {
   book: Book = Book {},
   vehicle_ids: Map<Text, VehicleId> = Map(),
-  part_ids: Map<Text, PartId> = Map(),
-  parts_by_bare_key: Map<Text, List<PartId>> = Map(),
+  numbers: PartNumbers = PartNumbers.new(),
 }
-  claim every _, part in @part_ids { Int(part) < @book.parts.size }
-  claim is_indexed_by_name(@book, @part_ids)
-  claim is_indexed_by_bare_key(@book, @parts_by_bare_key)
+  claim @numbers.are_those_of(@book)
   claim is_cross_referenced(@book)
   claim substitutes_match_rows(@book)
   claim replaces_on_listed_years(@book)
-
-  // A key with several entries really does match more than one part.
-  claim every _, parts in @parts_by_bare_key { parts.size < 2 or parts[0] != parts[1] }
 
 pub fn read_book(texts: Map<Sheet, Text>) -> Book {
   claim if succeeds {
@@ -77,20 +68,7 @@ fn Draft.add_vehicle(edit self, row: Row) {
   @vehicle_ids[key] = VehicleId.at(@book.vehicles, @book.vehicles.size - 1)
 }
 
-fn Draft.add_part(edit self, row: Row) {
-  number = row.filled_cell("part")
-  key = unicode.name_key(number)
-  if @part_ids.has(key) { fail Mistake { message: "part '{number}' is listed twice" } }
-  @book.parts.push(Part { number, description: row.cell("description") })
-  id = PartId.at(@book.parts, @book.parts.size - 1)
-  @part_ids[key] = id
-  edit matches = @parts_by_bare_key.get_or_insert(bare_key(number), [])
-  if matches.first() is some(first_match) {
-    @book.lookalikes.push(Lookalike { part: id, first_match, line: row.line })
-  }
-
-  matches.push(id)
-}
+fn Draft.add_part(edit self, row: Row) { @numbers.add_part(edit @book, row) }
 
 fn Draft.add_fit_note(edit self, row: Row) {
   part = @part_in(row, "part")
@@ -140,68 +118,7 @@ fn Draft.add_stock(edit self, row: Row) {
   @book.stock.push(Counted { part, count: parse_count(row.filled_cell("count")) })
 }
 
-// Two numbers have the same bare key if they differ only in case and separators.
-fn bare_key(number: Str) -> Text { unicode.name_key(number.split_in(separators).join("")) }
-
-spec fn has_name_key(read: Book, part: PartId, key: Str) -> Bool {
-  read.parts.get(Int(part)) is some(listed) and unicode.name_key(listed.number) == key
-}
-
-spec fn has_bare_key(read: Book, part: PartId, key: Str) -> Bool {
-  read.parts.get(Int(part)) is some(listed) and bare_key(listed.number) == key
-}
-
-spec fn is_only_match(read: Book, part: PartId, key: Str) -> Bool {
-  has_bare_key(read, part, key)
-    and every other: PartId { other == part or not has_bare_key(read, other, key) }
-}
-
-spec fn is_indexed_by_name(read: Book, index: Map<Text, PartId>) -> Bool {
-  every key: Text, part: PartId { (index.get(key) == part) == has_name_key(read, part, key) }
-}
-
-spec fn is_indexed_by_bare_key(read: Book, index: Map<Text, List<PartId>>) -> Bool {
-  every key: Text, part: PartId {
-    (index.get(key) is some(parts) and parts.has(part)) == has_bare_key(read, part, key)
-  }
-}
-
-// Punctuation only counts where it's all that tells two listed parts apart, as in AB-12 and AB1-2.
-fn Draft.part_in(self, row: Row, column: Str) -> PartId {
-  spec name = unicode.name_key(row.cell(column))
-  spec bare = bare_key(row.cell(column))
-  spec is_filled = not row.cell(column).is_empty()
-
-  // A number is never taken for a part that differs in more than case and separators, and a part is
-  // never guessed from among several.
-  claim if succeeds {
-    has_name_key(@book, result, name) or is_only_match(@book, result, bare)
-  }
-
-  // A number with either kind of match is never refused, and parts.csv's own punctuation wins.
-  claim every part: PartId {
-    if is_filled and has_name_key(@book, part, name) { succeeds and result == part }
-  }
-
-  claim every part: PartId {
-    if is_filled and is_only_match(@book, part, bare) { succeeds }
-  }
-
-  number = row.filled_cell(column)
-  if @part_ids.get(unicode.name_key(number)) is some(part) { return part }
-
-  candidates = @parts_by_bare_key.get(bare_key(number))
-    else fail Mistake { message: "part '{number}' isn't in parts.csv" }
-  if candidates.size == 1 { return candidates[0] }
-
-  // Two of the candidates are enough to show that no part is the only match.
-  prove if candidates.size > 1 {
-    has_bare_key(@book, candidates[0], bare) and has_bare_key(@book, candidates[1], bare)
-  }
-
-  choices = candidates.map(part => "{@book.parts[part].number}").join(" or ")
-  fail Mistake { message: "part '{number}' could be {choices}, so type it as parts.csv does" }
-}
+fn Draft.part_in(self, row: Row, column: Str) -> PartId { @numbers.part_in(@book, row, column) }
 
 fn Draft.span_in(self, row: Row) -> Span {
   name = row.filled_cell("vehicle")
