@@ -3,18 +3,9 @@
 import unicode
 import ./cells { years_in }
 import ./codes { Code, code_label }
+import ./exports { Export }
 import ./inventory { Coded, Inventory, Stocked, has_no_retired_in_use }
-import ./sheets { Layout, Mistake, Refusal, Row }
-
-pub table Export  | header: Str {
-  families        | "family,kind,part,description"
-  family_vehicles | "family,vehicle,from,to"
-  kit_contents    | "kit_family,content_family,quantity"
-  opening_stock   | "family,part,count"
-  retired         | "family"
-}
-
-pub fn Export.layout(self) -> Layout { Layout { file_name: "{@name}.csv", header: @header } }
+import ./sheets { Mistake, Refusal, Row }
 
 // The inventory so far. `uncounted` has the parts that opening_stock.csv has yet to list.
 type Draft {

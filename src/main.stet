@@ -7,7 +7,7 @@ import file_details
 import file_trees
 import io
 import system
-import ./earlier { Export }
+import ./exports { Export }
 import ./remodel
 import ./revision
 import ./sheets { Refusal, Sheet }
@@ -48,7 +48,7 @@ fn load_sheets(folder: Path) -> Map<Sheet, Text> {
 fn load_earlier(folder: Path) -> Map<Export, Text> {
   var texts = Map<Export, Text>()
   for file in Export.all {
-    path: Path = "{folder}/{file.layout().file_name}"
+    path: Path = "{folder}/{file.file_name()}"
     if file == :retired and file_details.metadata(path, follow: false) is none { continue }
     texts[file] = io.read_text(path)
   }

@@ -202,7 +202,7 @@ test "--since saves the changes and the retired codes, and a plain run has neith
 
 test "earlier results that are missing or can't be read exit with 2, and write nothing"
     with scenarios {
-  file = each(Export.all).layout().file_name
+  file = each(Export.all).file_name()
   with_corrected_book(() => {
     if file != "retired.csv" {
       remove_file("out/{file}")

@@ -97,11 +97,7 @@ pub fn remodel(texts: Map<Sheet, Text>) -> Remodeled {
 pub fn Remodeled.files(self) -> Map<Text, Text> { @files_with(plain_codes(@catalog)) }
 
 pub fn Remodeled.files_with(self, codes: Codes) -> Map<Text, Text> {
-  var files = Map<Text, Text>()
-  files["families.csv"] = exports.members(@book, @catalog, codes)
-  files["family_vehicles.csv"] = exports.vehicles(@book, @catalog, codes)
-  files["kit_contents.csv"] = exports.kit_contents(@catalog, codes)
-  files["opening_stock.csv"] = exports.opening_stock(@book, @catalog, codes, @on_hand)
+  var files = exports.files(@book, @catalog, codes, @on_hand)
   files["mechanics_list.txt"] = mechanics_list(@book, @catalog, codes, @offers, @on_hand)
   files["queries.txt"] = @questions.map(question => "{question}\n").join("")
   files

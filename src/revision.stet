@@ -2,8 +2,8 @@
 // has changed.
 import ./changes { Changes, are_the_differences, changes_between }
 import ./codes { Code, Codes }
-import ./earlier { Export, read_earlier }
-import ./exports
+import ./earlier { read_earlier }
+import ./exports { Export }
 import ./inventory { inventory_of }
 import ./keeping
 import ./remodel { Remodeled }
@@ -56,7 +56,7 @@ pub fn revise(take remodeled: Remodeled, earlier_texts: Map<Export, Text>) -> Re
 
 pub fn Revision.files(self) -> Map<Text, Text> {
   var files = @remodeled.files_with(@codes)
-  files["retired.csv"] = exports.retired(@retired)
+  files[Export.retired.file_name()] = exports.retired(@retired)
   files["changes.txt"] = @changes.lines().map(line => "{line}\n").join("")
   files
 }

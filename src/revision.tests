@@ -28,7 +28,7 @@ fn Results.files(self) -> Map<Text, Text> {
       :retired => @retired
     }
 
-    (file.layout().file_name, "{file.header}\n{rows.join("\n")}")
+    (file.file_name(), "{file.header}\n{rows.join("\n")}")
   })
 }
 
@@ -371,7 +371,7 @@ test "damaged results are read or refused, with no panic" (
   sample = random_model(seed).without_clashes().sample()
   var files = runs.plain_files(sample) catch _ { return }
   files["retired.csv"] = "family\nF0009\n"
-  name = file.layout().file_name
+  name = file.file_name()
   text = copy files[name]
   at = Int(position) % text.size
   files[name] = "{text[..at]}{inserted}{text[min(at + removed % 32, text.size)..]}"

@@ -1,5 +1,5 @@
 // Earlier results, and runs that go on from them, for the other tests.
-import ./earlier { Export }
+import ./exports { Export }
 import ./remodel
 import ./revision { Revision, revise }
 import ./samples { Sample }
@@ -10,7 +10,7 @@ pub fn plain_files(sample: Sample) -> Map<Text, Text> { remodel.remodel(sample.t
 pub fn run_since(sample: Sample, files: Map<Text, Text>) -> Revision {
   var texts = Map<Export, Text>()
   for file in Export.all {
-    if files.get(file.layout().file_name) is some(text) { texts[file] = text }
+    if files.get(file.file_name()) is some(text) { texts[file] = text }
   }
 
   revise(remodel.remodel(sample.texts()), texts)
