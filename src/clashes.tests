@@ -1,5 +1,6 @@
 import ./model { Holding, Link, Model, Scope, random_model }
 import ./remodel
+import ./runs { run }
 import ./samples { Sample }
 
 test "a swap can be one way, except on the Caravan" {
@@ -10,11 +11,12 @@ test "a swap can be one way, except on the Caravan" {
     stock: ["OLD,3", "NEW,4"],
   }
 
-  remodeled = remodel.remodel(sample.texts())
-  expect remodeled.summary()
+  made = run(sample)
+  expect made.summary
     == "Parts:          2\nFamilies:       2\nOpening stock:  7\nQueries:        0"
-  expect remodeled.files()["mechanics_list.txt"]
-    .contains("    one way only: Hiace 2005-2015\n    either way: Caravan 2001-2012\n")
+  expect made.files["mechanics_list.txt"].contains(
+    "    one way only: Hiace 2005-2015\n    either way: Caravan 2001-2012\n"
+  )
 }
 
 // Every way to fill in a row's vehicle and years, including not at all.

@@ -1,12 +1,12 @@
 // Cells and numbers that the model's books don't have.
-import csv
 import ./codes { Codes }
 import ./remodel
+import ./runs { run }
 import ./samples { Sample }
 
 // Reads a file back, without its header, and puts a bar between the cells.
 fn read_back(sample: Sample, file: Str) -> List<Text> {
-  csv.rows(remodel.remodel(sample.texts()).files()[file], ',')[1..].map(row => row.join("|"))
+  run(sample).rows(file).map(row => row.join("|"))
 }
 
 test "a comma or a quote in a name doesn't move a count or a year to another column" {
@@ -35,9 +35,9 @@ test "the largest counts and quantities are written exactly" {
   expect read_back(sample, "kit_contents.csv") == ["F0002|F0001|{twice}"]
   expect read_back(sample, "opening_stock.csv")
     == ["F0001|A|{most}", "F0001|B|{most}", "F0002|K|{twice}"]
-  remodeled = remodel.remodel(sample.texts())
-  expect remodeled.files()["mechanics_list.txt"].contains("Need F0001: A or B, {twice} in stock\n")
-  expect remodeled.summary().contains("Opening stock:  36893488147419103228\n")
+  made = run(sample)
+  expect made.files["mechanics_list.txt"].contains("Need F0001: A or B, {twice} in stock\n")
+  expect made.summary.contains("Opening stock:  36893488147419103228\n")
 }
 
 test "the first and last possible years are written, and the ones between aren't gained" {

@@ -1,7 +1,7 @@
 import ./book { VehicleId }
 import ./model { Model }
-import ./printed { Printed, cases_in_random_books }
-import ./remodel
+import ./results { Results }
+import ./runs { cases_in_random_books, run }
 import ./samples { Sample }
 import ./years { Year }
 
@@ -90,12 +90,6 @@ test "a part with no fits of its own doesn't narrow its kit" {
   expect on_hiace(sample, 2009) == "A B"
 }
 
-// The summary, and then the lines of one file.
-fn results_for(sample: Sample, file: Str) -> List<Text> {
-  remodeled = remodel.remodel(sample.texts())
-  "{remodeled.summary()}\n{remodeled.files()[file]}".lines().map(line => "{line}")
-}
-
 test "a kit takes only the years that its contents fit, and the row is queried for the rest" {
   sample = Sample {
     vehicles: ["Hiace,2005,2018", "Caravan,2001,2012"],
@@ -106,15 +100,14 @@ test "a kit takes only the years that its contents fit, and the row is queried f
     stock: ["OLD,3", "KIT,2", "TWIN,1"],
   }
 
-  expect results_for(sample, "queries.txt") == [
-    "Parts:          4",
-    "Families:       3",
-    "Opening stock:  6",
-    "Queries:        1",
+  made = run(sample)
+  expect made.summary
+    == "Parts:          4\nFamilies:       3\nOpening stock:  6\nQueries:        1"
+  expect made.lines("queries.txt") == [
     "replacements.csv:2: KIT isn't offered for OLD on Hiace 2005-2009, which its fits leave out",
   ]
-  expect results_for(sample, "family_vehicles.csv").last() == "F0003,Hiace,2010,2018"
-  expect results_for(sample, "mechanics_list.txt")[8..11] == [
+  expect made.lines("family_vehicles.csv").last() == "F0003,Hiace,2010,2018"
+  expect made.advice()[..3] == [
     "Need F0001: OLD, 3 in stock",
     "  Fit kit F0003: KIT or TWIN, 3 in stock",
     "    one way only: Hiace 2010-2018",
@@ -131,20 +124,19 @@ test "a kit with a bag of parts for another vehicle takes no years, and isn't of
     stock: ["KIT,2"],
   }
 
-  expect results_for(sample, "queries.txt") == [
-    "Parts:          4",
-    "Families:       4",
-    "Opening stock:  2",
-    "Queries:        3",
+  made = run(sample)
+  expect made.summary
+    == "Parts:          4\nFamilies:       4\nOpening stock:  2\nQueries:        3"
+  expect made.lines("queries.txt") == [
     "BAG isn't known to fit any vehicle, so it's in a family alone",
     "KIT isn't known to fit any vehicle, so it's in a family alone",
     "replacements.csv:2: KIT isn't offered for OLD on Hiace 2005-2018, which its fits leave out",
   ]
-  expect not results_for(sample, "mechanics_list.txt").any(line => line.contains("Fit kit"))
+  expect not made.lines("mechanics_list.txt").any(line => line.contains("Fit kit"))
 }
 
 // Returns how many of the years that kits have borrowed were checked against a part inside.
-fn expect_contents_to_fit(given: Model, results: Printed) -> Int {
+fn expect_contents_to_fit(given: Model, results: Results) -> Int {
   var checked = 0
   for kit in model.all_parts().filter(part => given.fit_rows(part).is_empty()) {
     for part in given.parts_inside(kit) {

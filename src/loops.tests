@@ -1,5 +1,6 @@
 import ./model { Link, Model, Note, random_model }
 import ./remodel
+import ./runs { run }
 import ./samples { Sample }
 
 fn loops_in(replacements: List<Text>) -> List<Text> {
@@ -131,7 +132,7 @@ test "a kit may be the same as an old pump and its replacement, and an opposite 
     stock: ["KIT,2", "OLD,3"],
   }
 
-  expect remodel.remodel(sample.texts()).summary()
+  expect run(sample).summary
     == "Parts:          6\nFamilies:       5\nOpening stock:  5\nQueries:        4"
 }
 

@@ -1,12 +1,6 @@
-import ./printed { Printed, cases_in_random_books }
-import ./remodel
+import ./results { Results }
+import ./runs { cases_in_random_books, run }
 import ./samples { Sample }
-
-// The list's lines, without the heading and the blank ones.
-fn list_for(sample: Sample) -> List<Text> {
-  text = remodel.remodel(sample.texts()).files()["mechanics_list.txt"]
-  text.trim_prefix(heading).lines().filter(line => not line.is_empty()).map(line => "{line}")
-}
 
 test "a chain is followed to its end, one way, with what's in stock first" {
   sample = Sample {
@@ -16,7 +10,7 @@ test "a chain is followed to its end, one way, with what's in stock first" {
     stock: ["A,1", "D,2", "C,6"],
   }
 
-  expect list_for(sample) == [
+  expect run(sample).advice() == [
     "Need F0001: A or D (Pads), 3 in stock",
     "  Fit F0003: C, 6 in stock",
     "    one way only: Hiace 2005-2009, Hiace 2011-2015",
@@ -34,7 +28,7 @@ test "years are divided where a swap works both ways" {
     replacements: ["B,replaces,A,,,", "A,replaces,B,Hiace,,2007"],
   }
 
-  expect list_for(sample) == [
+  expect run(sample).advice() == [
     "Need F0001: A, 0 in stock",
     "  Fit F0002: B, 0 in stock",
     "    one way only: Hiace 2008-2015",
@@ -53,7 +47,7 @@ test "a kit can be opened, or fitted for another with a warning" {
     stock: ["C,2"],
   }
 
-  expect list_for(sample) == [
+  expect run(sample).advice() == [
     "Need F0001: A, 0 in stock",
     "  Open kit F0003: C, 2 in stock",
     "    each holds 4: book the kit out, and all its contents in",
@@ -76,7 +70,7 @@ test "a chain that ends in a kit without the needed part keeps its warning" {
     stock: ["Small,2"],
   }
 
-  expect list_for(sample)[..7] == [
+  expect run(sample).advice()[..7] == [
     "Need F0001: Pump, 0 in stock",
     "  Fit kit F0004: Small, 2 in stock",
     "    one way only: Hiace 2005-2015",
@@ -97,9 +91,9 @@ test "an offer says when its part is packed in kits, which aren't counted in its
     stock: ["BOX,4"],
   }
 
-  expect remodel.remodel(sample.texts()).summary()
+  expect run(sample).summary
     == "Parts:          3\nFamilies:       3\nOpening stock:  4\nQueries:        0"
-  expect list_for(sample) == [
+  expect run(sample).advice() == [
     "Need F0001: OLD, 0 in stock",
     "  Fit F0002: NEW, 0 in stock",
     "    one way only: Hiace 2005-2018",
@@ -121,7 +115,7 @@ test "'also packed' follows any warning, just when a kit at any depth is in stoc
   }
 
   is_packed = bags > 0 or crates > 0
-  expect list_for(sample)[..5] == [
+  expect run(sample).advice()[..5] == [
     "Need F0001: Pump, 0 in stock",
     "  Fit kit F0003: Kit, {own} in stock",
     "    one way only: Hiace 2005-2015",
@@ -134,9 +128,9 @@ test "'also packed' follows any warning, just when a kit at any depth is in stoc
 fn family_in(text: Str) -> Text { text.trim_prefix("kit ").cut(':').0 }
 
 // Returns how many of the kits that are offered lack something.
-fn expect_warnings(results: Printed) -> Int {
+fn expect_warnings(results: Results) -> Int {
   var lacking = 0
-  for entry in results.text("mechanics_list.txt").split_text("\nNeed ").list()[1..] {
+  for entry in results.files["mechanics_list.txt"].split_text("\nNeed ").list()[1..] {
     var needs = results.contents_of(family_in(entry))
     if needs.is_empty() { needs[family_in(entry)] = 1 }
     for advice in entry.split_text("\n  Fit kit ").list()[1..] {

@@ -1,15 +1,12 @@
 import random
 import ./model { Model, Slot }
-import ./printed { Printed, cases_in_random_books }
-import ./remodel
+import ./results { Results, labeled_slots }
+import ./runs { cases_in_random_books, run }
 import ./samples { Sample }
 
-fn queries_on(sample: Sample) -> List<Text> {
-  remodel.remodel(sample.texts()).files()["queries.txt"].lines().map(line => "{line}")
-}
-
 test "a part with no vehicle is queried, and gains none from its kit" {
-  expect queries_on(Sample { parts: ["A,", "K,"], fits: ["K,fits,Hiace,,"], kits: ["K,A,1"] })
+  expect run(Sample { parts: ["A,", "K,"], fits: ["K,fits,Hiace,,"], kits: ["K,A,1"] })
+      .lines("queries.txt")
     == ["A isn't known to fit any vehicle, so it's in a family alone"]
 }
 
@@ -21,7 +18,7 @@ test "a loose part that's said to be the same as a kit is queried" {
     kits: ["K,A,1"],
   }
 
-  expect queries_on(sample)
+  expect run(sample).lines("queries.txt")
     == ["replacements.csv:2: A is a loose part, so it isn't offered for the kit K"]
 }
 
@@ -32,10 +29,10 @@ test "years that a replacement's fits leave out are queried, until a row settles
     replacements: ["B,replaces,A,,,"],
   }
 
-  expect queries_on(sample)
+  expect run(sample).lines("queries.txt")
     == ["replacements.csv:2: B isn't offered for A on Hiace 2005-2007, which its fits leave out"]
   sample.fits.push(each("B,fits,Hiace,,2007", "B,does not fit,Hiace,,2007"))
-  expect queries_on(sample) == []
+  expect run(sample).lines("queries.txt") == []
 }
 
 test "a kit that fits more than its contents is queried" {
@@ -45,7 +42,7 @@ test "a kit that fits more than its contents is queried" {
     kits: ["K,A,1"],
   }
 
-  expect queries_on(sample)
+  expect run(sample).lines("queries.txt")
     == ["kits.csv:2: A would be fitted with the kit K on Hiace 2015, which its fits leave out"]
 }
 
@@ -57,10 +54,10 @@ test "years that a kit can't borrow are queried at its replacement row, until a 
     kits: ["K,B,1"],
   }
 
-  expect queries_on(sample)
+  expect run(sample).lines("queries.txt")
     == ["replacements.csv:2: K isn't offered for A on Hiace 2005-2007, which its fits leave out"]
   sample.fits.push("{each("B,fits", "B,does not fit", "K,does not fit")},Hiace,,2007")
-  expect queries_on(sample) == []
+  expect run(sample).lines("queries.txt") == []
 }
 
 test "a kit that fits more than the copy in it is queried, like a kit of the original" {
@@ -71,7 +68,7 @@ test "a kit that fits more than the copy in it is queried, like a kit of the ori
     kits: ["K,Copy,1"],
   }
 
-  expect queries_on(sample) == [
+  expect run(sample).lines("queries.txt") == [
     "kits.csv:2: Copy would be fitted with the kit K on Hiace 2011-2015, which its fits leave out",
   ]
 }
@@ -83,7 +80,7 @@ test "a part is queried inside a bag that has no vehicles but its kit's" {
     kits: ["Bag,A,1", "K,Bag,1"],
   }
 
-  expect queries_on(sample) == [
+  expect run(sample).lines("queries.txt") == [
     "Bag isn't known to fit any vehicle, so it's in a family alone",
     "kits.csv:2: A would be fitted with the kit Bag on Hiace 2011-2015, which its fits leave out",
   ]
@@ -98,7 +95,7 @@ test "a kit is still queried when the copy in it is left with no vehicle" {
     kits: ["KIT,PUMP,1", "KIT,COPY,1"],
   }
 
-  expect queries_on(sample) == [
+  expect run(sample).lines("queries.txt") == [
     "ORIG isn't known to fit any vehicle, so it's in a family alone",
     "COPY isn't known to fit any vehicle, so it's in a family alone",
     "kits.csv:3: COPY would be fitted with the kit KIT on Hiace 2005-2018, "
@@ -115,7 +112,7 @@ test "a replaced part with no vehicle is queried at any depth, but not a plain w
     kits: ["BAG,ORIG,1", "BAG,WASHER,4", "KIT,BAG,1"],
   }
 
-  expect queries_on(sample) == [
+  expect run(sample).lines("queries.txt") == [
     "ORIG isn't known to fit any vehicle, so it's in a family alone",
     "COPY isn't known to fit any vehicle, so it's in a family alone",
     "WASHER isn't known to fit any vehicle, so it's in a family alone",
@@ -126,16 +123,15 @@ test "a replaced part with no vehicle is queried at any depth, but not a plain w
 }
 
 // The model years on which a query says that a kit would fit this part.
-fn queried_slots(results: Printed, part: Int) -> List<Slot> {
-  results.text("queries.txt")
-    .lines()
+fn queried_slots(results: Results, part: Int) -> List<Slot> {
+  results.lines("queries.txt")
     .filter_map(query => query.cut_text(": P{part} would be fitted with the kit ").1)
     .filter_map(rest => rest.cut_text(" on ").1)
-    .flat_map(rest => printed.labeled_slots(rest.cut_text(", which").0))
+    .flat_map(rest => labeled_slots(rest.cut_text(", which").0))
 }
 
 // Returns how many times a kit is listed for a year that a part in it isn't.
-fn expect_kit_queries(given: Model, results: Printed) -> Int {
+fn expect_kit_queries(given: Model, results: Results) -> Int {
   var gaps = 0
   for kit in model.all_parts() {
     for part in given.parts_inside(kit) {
@@ -167,14 +163,14 @@ test "a row for a vehicle that the replaced part isn't known to fit is queried, 
     replacements: ["B,replaces,A,,,", "B,{each("replaces", "same as")},A,Caravan,2010,"],
   }
 
-  expect queries_on(sample)
+  expect run(sample).lines("queries.txt")
     == ["replacements.csv:3: this row isn't used, since A isn't known to fit Caravan 2010-2012"]
   sample.fits.push("A,fits,Caravan,,2010")
-  expect queries_on(sample) == []
+  expect run(sample).lines("queries.txt") == []
 }
 
 // Returns how many rows of replacements.csv join their two parts on no model year.
-fn expect_row_queries(given: Model, results: Printed) -> Int {
+fn expect_row_queries(given: Model, results: Results) -> Int {
   var unused = 0
   for at, link in given.links {
     others = results.slots_of(link.other)
@@ -187,7 +183,7 @@ fn expect_row_queries(given: Model, results: Printed) -> Int {
       results.slots_of(needed).any(slot => link.holds_on(slot) and given.is_barred(part, slot))
     })
 
-    text = results.text("queries.txt")
+    text = results.files["queries.txt"]
     expect is_settled
       or text.contains("replacements.csv:{at + 2}: ")
       or text.contains("P{link.other} isn't known to fit any vehicle")
@@ -212,9 +208,9 @@ test "parts that look alike are kept apart, and each later one is queried agains
     stock: ["04465-26420,3", "0446526420,4"],
   }
 
-  expect remodel.remodel(sample.texts()).summary()
+  expect run(sample).summary
     == "Parts:          6\nFamilies:       6\nOpening stock:  7\nQueries:        3"
-  expect queries_on(sample) == [
+  expect run(sample).lines("queries.txt") == [
     "parts.csv:3: 0446526420 looks like 04465-26420, but they're kept as two parts",
     "parts.csv:5: 04465 26420 looks like 04465-26420, but they're kept as two parts",
     "parts.csv:6: kp2642 looks like KP-2642, but they're kept as two parts",
@@ -228,7 +224,7 @@ test "a lookalike is queried last, at its line in the file" {
     kits: ["K-1,K1,1"],
   }
 
-  expect queries_on(sample) == [
+  expect run(sample).lines("queries.txt") == [
     "kits.csv:2: K1 would be fitted with the kit K-1 on Hiace 2015, which its fits leave out",
     "parts.csv:4: K1 looks like K-1, but they're kept as two parts",
   ]
@@ -258,5 +254,5 @@ test "however a number is listed again, the query names its first spelling" (see
     fits: numbers.map(number => "{number},fits,Hiace,,"),
   }
 
-  expect queries_on(sample) == expected
+  expect run(sample).lines("queries.txt") == expected
 }

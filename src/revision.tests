@@ -3,14 +3,14 @@ import random
 import ./model { Model, Note, part_count, random_model }
 import ./model_files { Expected, spelled }
 import ./model_shelves { Shelves }
-import ./runs { run_since }
+import ./runs { run, run_since }
 import ./samples { Sample }
 import ./sheets
 
 const vehicles: List<Text> = ["Hiace,2005,2018", "Caravan,2001,2012"]
 
 // The rows of each earlier file, without its header.
-data Results {
+data EarlierSample {
   families: List<Text>,
   family_vehicles: List<Text>,
   kit_contents: List<Text> = [],
@@ -18,7 +18,7 @@ data Results {
   retired: List<Text> = [],
 }
 
-fn Results.files(self) -> Map<Text, Text> {
+fn EarlierSample.files(self) -> Map<Text, Text> {
   Map.of(Export.all, file => {
     rows = match file {
       :families => @families
@@ -33,7 +33,7 @@ fn Results.files(self) -> Map<Text, Text> {
 }
 
 test "a new part that's put first leaves the other codes alone" {
-  earlier = Results {
+  earlier = EarlierSample {
     families: ["F0001,loose,PAD,", "F0001,loose,KP,", "F0002,loose,OIL 1,"],
     family_vehicles: ["F0001,Hiace,2005,2018", "F0002,Hiace,2005,2018"],
     opening_stock: ["F0001,PAD,2", "F0001,KP,10", "F0002,OIL 1,5"],
@@ -47,7 +47,7 @@ test "a new part that's put first leaves the other codes alone" {
     stock: ["PAD,2", "KP,10", "OIL 1,5", "SHOE,4"],
   }
 
-  expect run_since(today, earlier.files()).summary() == """
+  expect run_since(today, earlier.files()).summary == """
     Parts:          4
     Families:       3
     Opening stock:  21
@@ -58,7 +58,7 @@ test "a new part that's put first leaves the other codes alone" {
 }
 
 test "a family that splits leaves its code with the most stock today" {
-  earlier = Results {
+  earlier = EarlierSample {
     families: ["F0001,loose,PAD,", "F0001,loose,KP,", "F0002,loose,OIL 1,"],
     family_vehicles: ["F0001,Hiace,2005,2018", "F0002,Hiace,2005,2018"],
     opening_stock: ["F0001,PAD,2", "F0001,KP,10", "F0002,OIL 1,5"],
@@ -72,7 +72,7 @@ test "a family that splits leaves its code with the most stock today" {
     stock: ["PAD,14", "KP,9", "OIL 1,5"],
   }
 
-  expect run_since(today, earlier.files()).summary() == """
+  expect run_since(today, earlier.files()).summary == """
     Parts:          3
     Families:       3
     Opening stock:  28
@@ -85,7 +85,7 @@ test "a family that splits leaves its code with the most stock today" {
 }
 
 test "families that merge retire a code, and a part that comes back doesn't revive one" {
-  earlier = Results {
+  earlier = EarlierSample {
     families: ["F0001,loose,A,", "F0002,loose,B,", "F0003,loose,C,"],
     family_vehicles: ["F0001,Hiace,2005,2018", "F0002,Hiace,2005,2018", "F0003,Hiace,2005,2018"],
     opening_stock: ["F0001,A,2", "F0002,B,9", "F0003,C,1"],
@@ -100,7 +100,7 @@ test "families that merge retire a code, and a part that comes back doesn't revi
   }
 
   first = run_since(today, earlier.files())
-  expect first.summary() == """
+  expect first.summary == """
     Parts:          2
     Families:       1
     Opening stock:  11
@@ -120,8 +120,8 @@ test "families that merge retire a code, and a part that comes back doesn't revi
     stock: ["A,2", "B,9", "C,1"],
   }
 
-  second = run_since(later, first.files())
-  expect second.summary() == """
+  second = run_since(later, first.files)
+  expect second.summary == """
     Parts:          4
     Families:       3
     Opening stock:  12
@@ -130,13 +130,13 @@ test "families that merge retire a code, and a part that comes back doesn't revi
     Add C to F0004, 1 in stock
     Add D to F0005, 0 in stock
     """
-  expect second.files()["retired.csv"] == "family\nF0001\nF0003\n"
-  expect second.files()["families.csv"].lines()[1..]
+  expect second.files["retired.csv"] == "family\nF0001\nF0003\n"
+  expect second.files["families.csv"].lines()[1..]
     == ["F0002,loose,A,", "F0002,loose,B,", "F0004,loose,C,", "F0005,loose,D,"]
 }
 
 test "a part that becomes a kit moves, and kept codes report their years and contents" {
-  earlier = Results {
+  earlier = EarlierSample {
     families: ["F0001,loose,PUMP,", "F0002,loose,BELT,", "F0003,loose,SET,", "F0004,kit,KIT,"],
     family_vehicles: [
       "F0001,Hiace,2005,2018", "F0002,Hiace,2005,2018", "F0002,Caravan,2001,2004",
@@ -161,7 +161,7 @@ test "a part that becomes a kit moves, and kept codes report their years and con
     stock: ["SET,6", "KIT,3"],
   }
 
-  expect run_since(today, earlier.files()).summary() == """
+  expect run_since(today, earlier.files()).summary == """
     Parts:          4
     Families:       4
     Opening stock:  9
@@ -180,7 +180,7 @@ test "a part that becomes a kit moves, and kept codes report their years and con
 }
 
 test "with no stock, ties go by parts, then by code, then by a plain run's order" {
-  earlier = Results {
+  earlier = EarlierSample {
     families: [
       "F0007,loose,A,", "F0007,loose,B,", "F0007,loose,C,", "F9999,loose,D,", "F10000,loose,E,",
       "F10001,loose,G,", "F10001,loose,J,",
@@ -202,7 +202,7 @@ test "with no stock, ties go by parts, then by code, then by a plain run's order
     replacements: ["B,replaces,A,,,", "C,same as,B,,,", "D,same as,E,,,", "J,replaces,G,,,"],
   }
 
-  expect run_since(today, earlier.files()).summary() == """
+  expect run_since(today, earlier.files()).summary == """
     Parts:          7
     Families:       5
     Opening stock:  0
@@ -216,7 +216,7 @@ test "with no stock, ties go by parts, then by code, then by a plain run's order
 }
 
 test "earlier results that list a part twice, in different cases, are refused" {
-  earlier = Results {
+  earlier = EarlierSample {
     families: ["F0001,loose,PAD,", "F0001,loose,KP,", "F0002,loose,OIL 1,", "F0002,loose,kp,"],
     family_vehicles: ["F0001,Hiace,2005,2018", "F0002,Hiace,2005,2018"],
     opening_stock: ["F0001,PAD,2", "F0001,KP,10", "F0002,OIL 1,5"],
@@ -237,7 +237,7 @@ fn counted_from_boxes() -> Sample {
 }
 
 test "a number that's punctuated anew in the other sheets isn't a change" {
-  earlier = runs.plain_files(counted_from_boxes())
+  earlier = run(counted_from_boxes()).files
   expect earlier["opening_stock.csv"].lines()[1..]
     == ["F0001,04465-26420,2", "F0002,KP-2642,14", "F0003,W 712/75,5"]
   expect earlier["queries.txt"] == ""
@@ -255,7 +255,7 @@ test "a number that's punctuated anew in the other sheets isn't a change" {
     stock: ["04465-26420,2", "KP/26.42,10", "KP-2642,4", "-KP2642.,1", "W 712/75,5", "of - 220,24"],
   }
 
-  expect run_since(today, earlier).summary() == """
+  expect run_since(today, earlier).summary == """
     Parts:          4
     Families:       4
     Opening stock:  46
@@ -269,7 +269,7 @@ test "a number that's punctuated anew in the other sheets isn't a change" {
 
 test "a number that's punctuated anew in parts.csv is dropped and added" {
   today = Sample { ..counted_from_boxes(), parts: ["04465-26420,", "KP-2642,", "W712-75,"] }
-  expect run_since(today, runs.plain_files(counted_from_boxes())).summary() == """
+  expect run_since(today, run(counted_from_boxes()).files).summary == """
     Parts:          3
     Families:       3
     Opening stock:  21
@@ -283,8 +283,7 @@ test "a number that's punctuated anew in parts.csv is dropped and added" {
 
 test "parts that differ only in separators keep their own codes and counts" {
   sample = Sample { parts: ["AB-12,", "AB1-2,"], stock: ["ab-12,3", "ab1-2,4"] }
-  files =
-    run_since(Sample { ..sample, parts: ["AB1-2,", "AB-12,"] }, runs.plain_files(sample)).files()
+  files = run_since(Sample { ..sample, parts: ["AB1-2,", "AB-12,"] }, run(sample).files).files
   expect files["opening_stock.csv"].lines()[1..] == ["F0001,AB-12,3", "F0002,AB1-2,4"]
   expect files["changes.txt"] == ""
 }
@@ -331,9 +330,9 @@ fn compare_with_model(seed: u64) -> List<Text> {
     expected["changes.txt"] = lines.map(line => "{line}\n").join("")
 
     revised = run_since(given.sample(), files)
-    files = revised.files()
+    files = revised.files
     expect files == expected
-    expect "{revised.summary()}\n"
+    expect "{revised.summary}\n"
       == "{today.summary()}\nChanges:        {lines.size}\n{expected["changes.txt"]}"
     shelves = next
     all_changes += lines
@@ -354,8 +353,8 @@ test "the model's corrections include every kind of change" {
 
 test "going on from a plain run of the same book changes nothing" (seed: u64) {
   sample = random_model(seed).without_clashes().sample()
-  var plain = runs.plain_files(sample) catch _ { return }
-  files = run_since(sample, plain).files()
+  var plain = run(sample).files catch _ { return }
+  files = run_since(sample, plain).files
   plain["retired.csv"] = "family\n"
   plain["changes.txt"] = ""
   expect files == plain
@@ -369,7 +368,7 @@ test "damaged results are read or refused, with no panic" (
   removed: u8,
 ) {
   sample = random_model(seed).without_clashes().sample()
-  var files = runs.plain_files(sample) catch _ { return }
+  var files = run(sample).files catch _ { return }
   files["retired.csv"] = "family\nF0009\n"
   name = file.file_name()
   text = copy files[name]
@@ -380,5 +379,5 @@ test "damaged results are read or refused, with no panic" (
     return
   }
 
-  expect run_since(sample, revised.files()).files()["changes.txt"] == ""
+  expect run_since(sample, revised.files).files["changes.txt"] == ""
 }

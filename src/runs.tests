@@ -1,19 +1,37 @@
-// Earlier results, and runs that go on from them, for the other tests.
+// Runs the whole job on a sample, for the other tests.
 import ./exports { Export }
-import ./remodel
-import ./revision { Revision, revise }
+import ./model { Model, random_model }
+import ./remodel { remodel }
+import ./results { Results }
+import ./revision { revise }
 import ./samples { Sample }
 
-pub fn plain_files(sample: Sample) -> Map<Text, Text> { remodel.remodel(sample.texts()).files() }
+pub fn run(sample: Sample) -> Results {
+  remodeled = remodel(sample.texts())
+  Results { summary: remodeled.summary(), files: remodeled.files() }
+}
 
 // `files` has the earlier results, by name.
-pub fn run_since(sample: Sample, files: Map<Text, Text>) -> Revision {
+pub fn run_since(sample: Sample, files: Map<Text, Text>) -> Results {
   var texts = Map<Export, Text>()
   for file in Export.all {
     if files.get(file.file_name()) is some(text) { texts[file] = text }
   }
 
-  revise(remodel.remodel(sample.texts()), texts)
+  revised = revise(remodel(sample.texts()), texts)
+  Results { summary: revised.summary(), files: revised.files() }
+}
+
+// Passes each random book that's accepted to `check`, which returns how many cases it looked at.
+pub fn cases_in_random_books(check: fn(Model, Results) -> Int) -> Int {
+  var cases = 0
+  for seed in 0..2000 {
+    given = random_model(u64(seed)).without_clashes()
+    made = run(given.sample()) catch _ { continue }
+    cases += check(given, made)
+  }
+
+  cases
 }
 
 // Results with just loose parts, each given as a code and a number, with no stock and no vehicles.

@@ -1,39 +1,33 @@
-// Reads the results back as the yard would, for tests of what they must never leave unsaid.
+// Reads a run's results back as the yard would, for the other tests.
 import csv
-import ./model { Model, Slot, random_model }
-import ./remodel
+import ./model { Slot }
 
-pub type Printed { files: Map<Text, Text> }
+// What a run prints, and the files that it saves, by name.
+pub data Results { summary: Text, files: Map<Text, Text> }
 
-// Passes each random book that's accepted to `check`, which returns how many cases it looked at.
-pub fn cases_in_random_books(check: fn(Model, Printed) -> Int) -> Int {
-  var cases = 0
-  for seed in 0..2000 {
-    given = random_model(u64(seed)).without_clashes()
-    remodeled = remodel.remodel(given.sample().texts()) catch _ { continue }
-    cases += check(given, Printed { files: remodeled.files() })
-  }
+pub fn Results.lines(self, file: Str) -> List<Text> { @files[file].lines().map(line => "{line}") }
 
-  cases
-}
-
-pub fn Printed.text(self, file: Str) -> Str { @files[file] }
-
-fn Printed.rows(self, file: Str) -> List<List<Text>> {
+// The cells of a CSV file, without its header.
+pub fn Results.rows(self, file: Str) -> List<List<Text>> {
   rows = csv.rows(@files[file], ',') catch _ { panic("the file should be CSV") }
   copy rows[1..]
+}
+
+// The lines of the mechanic's list, without the three of its heading and the blank ones.
+pub fn Results.advice(self) -> List<Text> {
+  @lines("mechanics_list.txt")[3..].filter(line => not line.is_empty())
 }
 
 fn number_in(cell: Str) -> Int { cell.to_int() else panic("the cell should be a number") }
 
 // How many of each family a kit holds. It's empty for a loose part's family.
-pub fn Printed.contents_of(self, family: Str) -> Map<Text, Int> {
+pub fn Results.contents_of(self, family: Str) -> Map<Text, Int> {
   rows = @rows("kit_contents.csv").filter(row => row[0] == family)
   Map.of(rows, row => (row[1], number_in(row[2])))
 }
 
 // The model years that are listed for the part's family.
-pub fn Printed.slots_of(self, part: Int) -> List<Slot> {
+pub fn Results.slots_of(self, part: Int) -> List<Slot> {
   members = @rows("families.csv")
   member = members.first_where(row => row[2] == "P{part}") else panic("every part is listed")
   @rows("family_vehicles.csv")
