@@ -1,8 +1,10 @@
-import ./runs { run, run_since, shelved }
-import ./samples { Sample }
+import ./runs { run, run_since }
+import ./samples { EarlierSample, Sample }
 
 test "parts are moved, added, dropped and recounted, each in its own order and spelling" {
-  earlier = shelved(["F10000,old", "F0002,pad", "F9999,Gone", "F0002,kp", "F0001,oil"])
+  earlier = EarlierSample.of_loose([
+    "F10000,old", "F0002,pad", "F9999,Gone", "F0002,kp", "F0001,oil",
+  ]).texts()
   today = Sample { parts: ["Z,", "KP,", "OIL,", "PAD,", "A,"], stock: ["PAD,20", "KP,14", "Z,4"] }
 
   expect run_since(today, earlier).lines("changes.txt") == [
@@ -19,7 +21,7 @@ test "parts are moved, added, dropped and recounted, each in its own order and s
 }
 
 test "a new order, spelling or description isn't a change, and nor is an earlier retirement" {
-  earlier = shelved(["F0002,A 1", "F0003,B"], retired: ["F0001"])
+  earlier = EarlierSample.of_loose(["F0002,A 1", "F0003,B"], retired: ["F0001"]).texts()
   revised = run_since(Sample { parts: ["b,Belt", "a  1,Pump"] }, earlier)
   expect revised.files["changes.txt"] == ""
   expect revised.summary.ends_with("\nQueries:        2\nChanges:        0")
@@ -29,7 +31,7 @@ test "counts that are larger than any in a book are read back and compared exact
   most = Int.max_value()
   earlier = Sample { stock: ["A,{most}", "A,{most}", "B,{most}", "B,{most}"] }
   today = Sample { stock: earlier.stock + ["A,1"] }
-  expect run_since(today, run(earlier).files).lines("changes.txt")
+  expect run_since(today, run(earlier).exports()).lines("changes.txt")
     == ["Recount A from 18446744073709551614 to 18446744073709551615"]
 }
 
@@ -47,7 +49,7 @@ test "years are lost and gained by code, vehicle and year, with consecutive year
       + ["A,fits,Bongo,,", "B,fits,Hiace,2009,2011"],
   }
 
-  expect run_since(today, run(earlier).files).lines("changes.txt") == [
+  expect run_since(today, run(earlier).exports()).lines("changes.txt") == [
     "F0002 loses caravan 2001-2002",
     "F0002 loses Dyna 2001-2012",
     "F0002 loses HIACE 2005-2007",
@@ -76,7 +78,7 @@ test "a kept kit's contents are compared by code, and new or retired codes have 
     kits: ["K,D,3", "K,B,2", "New,A,1"],
   }
 
-  lines = run_since(today, run(earlier).files).lines("changes.txt")
+  lines = run_since(today, run(earlier).exports()).lines("changes.txt")
   expect lines.filter(line => line.starts_with("F")) == [
     "F0003 holds 2 of F0001, not 18446744073709551614",
     "F0003 holds 0 of F0002, not 1",
@@ -92,6 +94,6 @@ test "any name that a book may have is read back as the same name" (typed: Text)
     fits: ["{cell},fits,{cell},,"],
   }
 
-  earlier = run(sample).files catch _ { return }
+  earlier = run(sample).exports() catch _ { return }
   expect run_since(sample, earlier).lines("changes.txt") == []
 }

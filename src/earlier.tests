@@ -1,16 +1,13 @@
 import ./inventory { Fitted }
+import ./samples { EarlierSample }
 import ./years { Years }
 
-const sample_rows = Map<Export, Text>.of_pairs([
-  (:families, "F0001,loose,A,\nF0001,loose,B,\nF0003,kit,K,Pump kit"),
-  (:family_vehicles, "F0001,Hiace,2005,2009\nF0001,Hiace,2011,2015"),
-  (:kit_contents, "F0003,F0001,2"),
-  (:opening_stock, "F0001,A,2\nF0001,B,4\nF0003,K,3"),
-  (:retired, "F0002"),
-])
-
-fn sample_texts() -> Map<Export, Text> {
-  Map.of(Export.all, file => (file, "{file.header}\n{sample_rows[file]}\n"))
+const sample = EarlierSample {
+  families: ["F0001,loose,A,", "F0001,loose,B,", "F0003,kit,K,Pump kit"],
+  family_vehicles: ["F0001,Hiace,2005,2009", "F0001,Hiace,2011,2015"],
+  kit_contents: ["F0003,F0001,2"],
+  opening_stock: ["F0001,A,2", "F0001,B,4", "F0003,K,3"],
+  retired: ["F0002"],
 }
 
 fn mistakes_in(texts: Map<Export, Text>) -> List<Text> {
@@ -19,7 +16,7 @@ fn mistakes_in(texts: Map<Export, Text>) -> List<Text> {
 }
 
 test "all five files are read" {
-  found = read_earlier(sample_texts())
+  found = read_earlier(sample.texts())
   expect found.parts.values() == [
     Stocked { number: "A", code: 1, count: 2 },
     Stocked { number: "B", code: 1, count: 4 },
@@ -32,12 +29,13 @@ test "all five files are read" {
 }
 
 test "the files are read like the book's sheets, as after a spreadsheet has saved them" {
-  var texts = sample_texts()
+  var texts = sample.texts()
   texts[:opening_stock] =
     "\u{feff}Count,Comment, Part,FAMILY\r\n3,,k,F0003\r\n,,,\r\n 4,shelf 3,b ,f0001\r\n02,,A,F0001"
-  texts[:families] = texts[:families].replace("loose", "Loose")
+  texts[:families] =
+    "family,part,kind,description\nF0001,A,Loose,\nF0001,B,Loose,\nF0003,K,kit,Pump kit\n"
   texts[:retired].add("\nF0002\n")
-  expect read_earlier(texts) == read_earlier(sample_texts())
+  expect read_earlier(texts) == read_earlier(sample.texts())
 }
 
 test "a row that's wrong is reported at its file and line" {
@@ -63,46 +61,46 @@ test "a row that's wrong is reported at its file and line" {
     (:retired, "F0003", "3: F0003 is retired, but is still in families.csv"),
   )
 
-  var texts = sample_texts()
+  var texts = sample.texts()
   texts[file].add(row)
   expect mistakes_in(texts) == ["{file.name}.csv:{mistake}"]
 }
 
 test "a part has the same code in both of its files" {
-  var texts = sample_texts()
+  var texts = sample.texts()
   texts[:opening_stock] = texts[:opening_stock].replace("F0001,B", "F0003,B")
   expect mistakes_in(texts) == ["opening_stock.csv:3: part 'B' is under F0001 in families.csv"]
 }
 
 test "punctuation counts in a part's number" {
-  var texts = sample_texts()
+  var texts = sample.texts()
   texts[:opening_stock] = texts[:opening_stock].replace("A,2", "A.,2")
   expect mistakes_in(texts) == ["opening_stock.csv:2: part 'A.' isn't in families.csv"]
 }
 
 test "a kit has contents" {
-  var texts = sample_texts()
+  var texts = sample.texts()
   texts[:kit_contents] = Export.kit_contents.header
   expect mistakes_in(texts) == ["families.csv:4: kit F0003 isn't in kit_contents.csv"]
 }
 
 test "a code is spelled as a run would spell it" {
   cell = each("F2", "F00002", "0002", "FF0002", "F0000", "F-002", "F+002", "F9223372036854775808")
-  var texts = sample_texts()
+  var texts = sample.texts()
   texts[:retired] = "family\n{cell}"
   expect mistakes_in(texts) == ["retired.csv:2: '{cell}' isn't a family's code, such as F0001"]
 }
 
 test "a count is just digits" {
   cell = each("-1", "+1", "1.5", "x", "170141183460469231731687303715884105728")
-  var texts = sample_texts()
+  var texts = sample.texts()
   texts[:opening_stock] = texts[:opening_stock].replace("A,2", "A,{cell}")
   expect mistakes_in(texts)
     == ["opening_stock.csv:2: '{cell}' isn't a whole number from 0 to {i128.max_value()}"]
 }
 
 test "an empty file is refused, and isn't taken for one with no rows" (file: Export) {
-  var texts = sample_texts()
+  var texts = sample.texts()
   texts[file] = ""
   expect mistakes_in(texts)
     == ["{file.name}.csv:1: the columns must be {file.header}, and may include comment"]

@@ -1,11 +1,18 @@
 // Reads a run's results back as the yard would, for the other tests.
 import csv
+import ./exports { Export }
 import ./model { Slot }
 
 // What a run prints, and the files that it saves, by name.
 pub data Results { summary: Text, files: Map<Text, Text> }
 
 pub fn Results.lines(self, file: Str) -> List<Text> { @files[file].lines().map(line => "{line}") }
+
+// The files that `--since` reads back.
+pub fn Results.exports(self) -> Map<Export, Text> {
+  saved = Export.all.filter(file => @files.has(file.file_name()))
+  Map.of(saved, file => (file, copy @files[file.file_name()]))
+}
 
 // The cells of a CSV file, without its header.
 pub fn Results.rows(self, file: Str) -> List<List<Text>> {

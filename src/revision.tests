@@ -4,33 +4,10 @@ import ./model { Model, Note, part_count, random_model }
 import ./model_files { Expected, spelled }
 import ./model_shelves { Shelves }
 import ./runs { run, run_since }
-import ./samples { Sample }
+import ./samples { EarlierSample, Sample }
 import ./sheets
 
 const vehicles: List<Text> = ["Hiace,2005,2018", "Caravan,2001,2012"]
-
-// The rows of each earlier file, without its header.
-data EarlierSample {
-  families: List<Text>,
-  family_vehicles: List<Text>,
-  kit_contents: List<Text> = [],
-  opening_stock: List<Text>,
-  retired: List<Text> = [],
-}
-
-fn EarlierSample.files(self) -> Map<Text, Text> {
-  Map.of(Export.all, file => {
-    rows = match file {
-      :families => @families
-      :family_vehicles => @family_vehicles
-      :kit_contents => @kit_contents
-      :opening_stock => @opening_stock
-      :retired => @retired
-    }
-
-    (file.file_name(), "{file.header}\n{rows.join("\n")}")
-  })
-}
 
 test "a new part that's put first leaves the other codes alone" {
   earlier = EarlierSample {
@@ -47,7 +24,7 @@ test "a new part that's put first leaves the other codes alone" {
     stock: ["PAD,2", "KP,10", "OIL 1,5", "SHOE,4"],
   }
 
-  expect run_since(today, earlier.files()).summary == """
+  expect run_since(today, earlier.texts()).summary == """
     Parts:          4
     Families:       3
     Opening stock:  21
@@ -72,7 +49,7 @@ test "a family that splits leaves its code with the most stock today" {
     stock: ["PAD,14", "KP,9", "OIL 1,5"],
   }
 
-  expect run_since(today, earlier.files()).summary == """
+  expect run_since(today, earlier.texts()).summary == """
     Parts:          3
     Families:       3
     Opening stock:  28
@@ -99,7 +76,7 @@ test "families that merge retire a code, and a part that comes back doesn't revi
     stock: ["A,2", "B,9"],
   }
 
-  first = run_since(today, earlier.files())
+  first = run_since(today, earlier.texts())
   expect first.summary == """
     Parts:          2
     Families:       1
@@ -120,7 +97,7 @@ test "families that merge retire a code, and a part that comes back doesn't revi
     stock: ["A,2", "B,9", "C,1"],
   }
 
-  second = run_since(later, first.files)
+  second = run_since(later, first.exports())
   expect second.summary == """
     Parts:          4
     Families:       3
@@ -161,7 +138,7 @@ test "a part that becomes a kit moves, and kept codes report their years and con
     stock: ["SET,6", "KIT,3"],
   }
 
-  expect run_since(today, earlier.files()).summary == """
+  expect run_since(today, earlier.texts()).summary == """
     Parts:          4
     Families:       4
     Opening stock:  9
@@ -202,7 +179,7 @@ test "with no stock, ties go by parts, then by code, then by a plain run's order
     replacements: ["B,replaces,A,,,", "C,same as,B,,,", "D,same as,E,,,", "J,replaces,G,,,"],
   }
 
-  expect run_since(today, earlier.files()).summary == """
+  expect run_since(today, earlier.texts()).summary == """
     Parts:          7
     Families:       5
     Opening stock:  0
@@ -222,7 +199,7 @@ test "earlier results that list a part twice, in different cases, are refused" {
     opening_stock: ["F0001,PAD,2", "F0001,KP,10", "F0002,OIL 1,5"],
   }
 
-  expect run_since(Sample {}, earlier.files()) fails sheets.Refusal {
+  expect run_since(Sample {}, earlier.texts()) fails sheets.Refusal {
     mistakes: ["families.csv:5: part 'kp' is listed twice"],
   }
 }
@@ -237,10 +214,10 @@ fn counted_from_boxes() -> Sample {
 }
 
 test "a number that's punctuated anew in the other sheets isn't a change" {
-  earlier = run(counted_from_boxes()).files
-  expect earlier["opening_stock.csv"].lines()[1..]
+  earlier = run(counted_from_boxes())
+  expect earlier.lines("opening_stock.csv")[1..]
     == ["F0001,04465-26420,2", "F0002,KP-2642,14", "F0003,W 712/75,5"]
-  expect earlier["queries.txt"] == ""
+  expect earlier.files["queries.txt"] == ""
 
   today = Sample {
     vehicles,
@@ -255,7 +232,7 @@ test "a number that's punctuated anew in the other sheets isn't a change" {
     stock: ["04465-26420,2", "KP/26.42,10", "KP-2642,4", "-KP2642.,1", "W 712/75,5", "of - 220,24"],
   }
 
-  expect run_since(today, earlier).summary == """
+  expect run_since(today, earlier.exports()).summary == """
     Parts:          4
     Families:       4
     Opening stock:  46
@@ -269,7 +246,7 @@ test "a number that's punctuated anew in the other sheets isn't a change" {
 
 test "a number that's punctuated anew in parts.csv is dropped and added" {
   today = Sample { ..counted_from_boxes(), parts: ["04465-26420,", "KP-2642,", "W712-75,"] }
-  expect run_since(today, run(counted_from_boxes()).files).summary == """
+  expect run_since(today, run(counted_from_boxes()).exports()).summary == """
     Parts:          3
     Families:       3
     Opening stock:  21
@@ -283,7 +260,7 @@ test "a number that's punctuated anew in parts.csv is dropped and added" {
 
 test "parts that differ only in separators keep their own codes and counts" {
   sample = Sample { parts: ["AB-12,", "AB1-2,"], stock: ["ab-12,3", "ab1-2,4"] }
-  files = run_since(Sample { ..sample, parts: ["AB1-2,", "AB-12,"] }, run(sample).files).files
+  files = run_since(Sample { ..sample, parts: ["AB1-2,", "AB-12,"] }, run(sample).exports()).files
   expect files["opening_stock.csv"].lines()[1..] == ["F0001,AB-12,3", "F0002,AB1-2,4"]
   expect files["changes.txt"] == ""
 }
@@ -308,7 +285,7 @@ fn corrected(given: Model, edit rng: random.Rng) -> Model {
 fn compare_with_model(seed: u64) -> List<Text> {
   var rng = random.new(seed), given = random_model(seed), all_changes = List<Text>()
   var shelves = Shelves { retired: [rng.between(9990, 9999)] }
-  var files = runs.shelved([], retired: [spelled(shelves.retired[0])])
+  var texts = EarlierSample { retired: [spelled(shelves.retired[0])] }.texts()
   for _ in 0..5 {
     given = corrected(given, edit rng).without_clashes()
     if not given.contradicted_lines().is_empty() { continue }
@@ -319,7 +296,7 @@ fn compare_with_model(seed: u64) -> List<Text> {
       if part.name == name { part.name = "Old" }
     }
 
-    for file in files.keys() { files[file] = files[file].replace(",{name},", ",Old,") }
+    for file in texts.keys() { texts[file] = texts[file].replace(",{name},", ",Old,") }
 
     var today = Expected.of(given)
     today.codes = shelves.codes_for(today)
@@ -329,9 +306,9 @@ fn compare_with_model(seed: u64) -> List<Text> {
     expected["retired.csv"] = "family\n{next.retired.map(code => "{spelled(code)}\n").join("")}"
     expected["changes.txt"] = lines.map(line => "{line}\n").join("")
 
-    revised = run_since(given.sample(), files)
-    files = revised.files
-    expect files == expected
+    revised = run_since(given.sample(), texts)
+    texts = revised.exports()
+    expect revised.files == expected
     expect "{revised.summary}\n"
       == "{today.summary()}\nChanges:        {lines.size}\n{expected["changes.txt"]}"
     shelves = next
@@ -353,11 +330,11 @@ test "the model's corrections include every kind of change" {
 
 test "going on from a plain run of the same book changes nothing" (seed: u64) {
   sample = random_model(seed).without_clashes().sample()
-  var plain = run(sample).files catch _ { return }
-  files = run_since(sample, plain).files
-  plain["retired.csv"] = "family\n"
-  plain["changes.txt"] = ""
-  expect files == plain
+  var plain = run(sample) catch _ { return }
+  files = run_since(sample, plain.exports()).files
+  plain.files["retired.csv"] = "family\n"
+  plain.files["changes.txt"] = ""
+  expect files == plain.files
 }
 
 test "damaged results are read or refused, with no panic" (
@@ -368,16 +345,15 @@ test "damaged results are read or refused, with no panic" (
   removed: u8,
 ) {
   sample = random_model(seed).without_clashes().sample()
-  var files = run(sample).files catch _ { return }
-  files["retired.csv"] = "family\nF0009\n"
-  name = file.file_name()
-  text = copy files[name]
+  var texts = run(sample).exports() catch _ { return }
+  texts[:retired] = "family\nF0009\n"
+  text = copy texts[file]
   at = Int(position) % text.size
-  files[name] = "{text[..at]}{inserted}{text[min(at + removed % 32, text.size)..]}"
-  revised = run_since(sample, files) catch refusal {
+  texts[file] = "{text[..at]}{inserted}{text[min(at + removed % 32, text.size)..]}"
+  revised = run_since(sample, texts) catch refusal {
     expect not refusal.mistakes.is_empty()
     return
   }
 
-  expect run_since(sample, revised.files).files["changes.txt"] == ""
+  expect run_since(sample, revised.exports()).files["changes.txt"] == ""
 }

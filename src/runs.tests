@@ -11,14 +11,8 @@ pub fn run(sample: Sample) -> Results {
   Results { summary: remodeled.summary(), files: remodeled.files() }
 }
 
-// `files` has the earlier results, by name.
-pub fn run_since(sample: Sample, files: Map<Text, Text>) -> Results {
-  var texts = Map<Export, Text>()
-  for file in Export.all {
-    if files.get(file.file_name()) is some(text) { texts[file] = text }
-  }
-
-  revised = revise(remodel(sample.texts()), texts)
+pub fn run_since(sample: Sample, earlier: Map<Export, Text>) -> Results {
+  revised = revise(remodel(sample.texts()), earlier)
   Results { summary: revised.summary(), files: revised.files() }
 }
 
@@ -32,15 +26,4 @@ pub fn cases_in_random_books(check: fn(Model, Results) -> Int) -> Int {
   }
 
   cases
-}
-
-// Results with just loose parts, each given as a code and a number, with no stock and no vehicles.
-pub fn shelved(parts: [Text], retired: [Text] = []) -> Map<Text, Text> {
-  Map<Text, Text>.of_pairs([
-    ("families.csv", "family,part,kind,description\n{parts.map(row => "{row},loose,\n").join("")}"),
-    ("family_vehicles.csv", "family,vehicle,from,to\n"),
-    ("kit_contents.csv", "kit_family,content_family,quantity\n"),
-    ("opening_stock.csv", "family,part,count\n{parts.map(row => "{row},0\n").join("")}"),
-    ("retired.csv", "family\n{retired.join("\n")}"),
-  ])
 }
