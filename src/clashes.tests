@@ -1,6 +1,5 @@
 import ./model { Holding, Link, Model, Scope, random_model }
-import ./remodel
-import ./runs { run }
+import ./runs { mistakes_from, mistakes_in, run }
 import ./samples { Sample }
 
 test "a swap can be one way, except on the Caravan" {
@@ -56,14 +55,12 @@ test "a 'same as' row is accepted just if it leaves a 'replaces' row alone, or i
   same_years = given.slots().filter(slot => same.holds_on(slot))
   shared = same_years.count(slot => one_way_years.has(slot))
   is_allowed = shared == 0 or shared == same_years.size < one_way_years.size
-  _ = remodel.remodel(given.sample().texts()) catch refusal {
-    expect not is_allowed and refusal.mistakes.size == 1
-    expect refusal.mistakes[0].starts_with("replacements.csv:{same_line}: ")
-    expect refusal.mistakes[0].contains(" line {one_way_line},")
-    return
+  mistakes = mistakes_in(given.sample())
+  expect mistakes.size == if is_allowed { 0 } else { 1 }
+  for mistake in mistakes {
+    expect mistake.starts_with("replacements.csv:{same_line}: ")
+    expect mistake.contains(" line {one_way_line},")
   }
-
-  expect is_allowed
 }
 
 test "a random book is refused at just the rows that clash in the model" {
@@ -76,13 +73,10 @@ test "a random book is refused at just the rows that clash in the model" {
       if given.is_clashing(link) { expected.push("replacements.csv:{at + 2}") }
     }
 
-    _ = given.sample().book() catch refusal {
-      expect refusal.mistakes.map(mistake => "{mistake.cut_text(": ").0}") == expected
-      refused += 1
-      continue
-    }
-
-    expect expected.is_empty()
+    // The book is only read, since a whole run would also refuse its loops.
+    mistakes = mistakes_from(() => given.sample().book())
+    expect mistakes.map(mistake => "{mistake.cut_text(": ").0}") == expected
+    if not mistakes.is_empty() { refused += 1 }
   }
 
   expect refused >= 100

@@ -1,4 +1,5 @@
 import ./inventory { Fitted }
+import ./runs { mistakes_from }
 import ./samples { EarlierSample }
 import ./years { Years }
 
@@ -8,11 +9,6 @@ const sample = EarlierSample {
   kit_contents: ["F0003,F0001,2"],
   opening_stock: ["F0001,A,2", "F0001,B,4", "F0003,K,3"],
   retired: ["F0002"],
-}
-
-fn mistakes_in(texts: Map<Export, Text>) -> List<Text> {
-  _ = read_earlier(texts) catch refusal { return refusal.mistakes }
-  []
 }
 
 test "all five files are read" {
@@ -63,45 +59,49 @@ test "a row that's wrong is reported at its file and line" {
 
   var texts = sample.texts()
   texts[file].add(row)
-  expect mistakes_in(texts) == ["{file.name}.csv:{mistake}"]
+  expect mistakes_from(() => read_earlier(texts)) == ["{file.name}.csv:{mistake}"]
 }
 
 test "a part has the same code in both of its files" {
   var texts = sample.texts()
   texts[:opening_stock] = texts[:opening_stock].replace("F0001,B", "F0003,B")
-  expect mistakes_in(texts) == ["opening_stock.csv:3: part 'B' is under F0001 in families.csv"]
+  expect mistakes_from(() => read_earlier(texts))
+    == ["opening_stock.csv:3: part 'B' is under F0001 in families.csv"]
 }
 
 test "punctuation counts in a part's number" {
   var texts = sample.texts()
   texts[:opening_stock] = texts[:opening_stock].replace("A,2", "A.,2")
-  expect mistakes_in(texts) == ["opening_stock.csv:2: part 'A.' isn't in families.csv"]
+  expect mistakes_from(() => read_earlier(texts))
+    == ["opening_stock.csv:2: part 'A.' isn't in families.csv"]
 }
 
 test "a kit has contents" {
   var texts = sample.texts()
   texts[:kit_contents] = Export.kit_contents.header
-  expect mistakes_in(texts) == ["families.csv:4: kit F0003 isn't in kit_contents.csv"]
+  expect mistakes_from(() => read_earlier(texts))
+    == ["families.csv:4: kit F0003 isn't in kit_contents.csv"]
 }
 
 test "a code is spelled as a run would spell it" {
   cell = each("F2", "F00002", "0002", "FF0002", "F0000", "F-002", "F+002", "F9223372036854775808")
   var texts = sample.texts()
   texts[:retired] = "family\n{cell}"
-  expect mistakes_in(texts) == ["retired.csv:2: '{cell}' isn't a family's code, such as F0001"]
+  expect mistakes_from(() => read_earlier(texts))
+    == ["retired.csv:2: '{cell}' isn't a family's code, such as F0001"]
 }
 
 test "a count is just digits" {
   cell = each("-1", "+1", "1.5", "x", "170141183460469231731687303715884105728")
   var texts = sample.texts()
   texts[:opening_stock] = texts[:opening_stock].replace("A,2", "A,{cell}")
-  expect mistakes_in(texts)
+  expect mistakes_from(() => read_earlier(texts))
     == ["opening_stock.csv:2: '{cell}' isn't a whole number from 0 to {i128.max_value()}"]
 }
 
 test "an empty file is refused, and isn't taken for one with no rows" (file: Export) {
   var texts = sample.texts()
   texts[file] = ""
-  expect mistakes_in(texts)
+  expect mistakes_from(() => read_earlier(texts))
     == ["{file.name}.csv:1: the columns must be {file.header}, and may include comment"]
 }

@@ -1,9 +1,5 @@
+import ./runs { mistakes_in }
 import ./samples { Sample }
-
-fn mistakes_in(sample: Sample) -> List<Text> {
-  _ = sample.book() catch refusal { return refusal.mistakes }
-  []
-}
 
 test "names match in any case, and an empty year is the vehicle's first or last" {
   read = Sample { fits: ["a,Fits,HIACE,,2010", "b,does not fit,hiace,2012,"] }.book()

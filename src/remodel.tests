@@ -3,6 +3,7 @@ import random
 import tasks
 import ./model { random_model }
 import ./model_files { Expected }
+import ./runs { mistakes_from, mistakes_in, run }
 import ./samples { Sample }
 
 // Each is a kind of case, which shows as these words in one of the files.
@@ -77,12 +78,6 @@ fn retyped(rows: [Text], edit rng: random.Rng) -> List<Text> {
   })
 }
 
-// The files and the summary, or else the mistakes.
-fn outcome(sample: Sample) -> List<Text> {
-  remodeled = remodel(sample.texts()) catch refusal { return refusal.mistakes }
-  remodeled.files().values() + [remodeled.summary()]
-}
-
 test "however the rows type their numbers, the results or the mistakes are the same" (seed: u64) {
   var rng = random.new(seed)
   sample = random_model(seed).sample()
@@ -94,7 +89,9 @@ test "however the rows type their numbers, the results or the mistakes are the s
     stock: retyped(sample.stock, edit rng),
   }
 
-  expect outcome(typed) == outcome(sample)
+  mistakes = mistakes_in(sample)
+  expect mistakes_in(typed) == mistakes
+  if mistakes.is_empty() { expect run(typed) == run(sample) }
 }
 
 test "kits and their contents are spelled as in parts.csv, however the rows type them" {
@@ -111,13 +108,13 @@ test "kits and their contents are spelled as in parts.csv, however the rows type
     stock: ["TBK2KD,3", "CK 100,2", "1356839016,1"],
   }
 
-  files = remodel(sample.texts()).files()
-  expect files["opening_stock.csv"].lines()[1..] == [
+  made = run(sample)
+  expect made.lines("opening_stock.csv")[1..] == [
     "F0001,16100-39485,0", "F0001,GWT-116A,0", "F0002,13568-39016,1", "F0003,TBK-2KD,3",
     "F0003,CK.100,2",
   ]
-  expect files["kit_contents.csv"].lines()[1..] == ["F0003,F0001,1", "F0003,F0002,1"]
-  expect files["queries.txt"] == ""
+  expect made.lines("kit_contents.csv")[1..] == ["F0003,F0001,1", "F0003,F0002,1"]
+  expect made.files["queries.txt"] == ""
 }
 
 test "a damaged sheet is read or refused, with no panic and no hang" (
@@ -132,9 +129,6 @@ test "a damaged sheet is read or refused, with no panic and no hang" (
   at = Int(position) % text.size
   texts[sheet] = "{text[..at]}{inserted}{text[min(at + removed % 8, text.size)..]}"
   tasks.isolated(limits: tasks.Limits { cpu: :total(5s), memory: 1 << 28 }, () => {
-    _ = remodel(texts) catch refusal {
-      expect not refusal.mistakes.is_empty()
-      return
-    }
+    _ = mistakes_from(() => remodel(texts))
   })
 }

@@ -108,7 +108,7 @@ test "families that merge retire a code, and a part that comes back doesn't revi
     Add D to F0005, 0 in stock
     """
   expect second.files["retired.csv"] == "family\nF0001\nF0003\n"
-  expect second.files["families.csv"].lines()[1..]
+  expect second.lines("families.csv")[1..]
     == ["F0002,loose,A,", "F0002,loose,B,", "F0004,loose,C,", "F0005,loose,D,"]
 }
 

@@ -5,6 +5,7 @@ import ./remodel { remodel }
 import ./results { Results }
 import ./revision { revise }
 import ./samples { Sample }
+import ./sheets { Refusal }
 
 pub fn run(sample: Sample) -> Results {
   remodeled = remodel(sample.texts())
@@ -15,6 +16,18 @@ pub fn run_since(sample: Sample, earlier: Map<Export, Text>) -> Results {
   revised = revise(remodel(sample.texts()), earlier)
   Results { summary: revised.summary(), files: revised.files() }
 }
+
+// The mistakes that `attempt` is refused for. There are none just if it's accepted.
+pub fn mistakes_from<T>(attempt: fn() -> T fails Refusal) -> List<Text> {
+  _ = attempt() catch refusal {
+    expect not refusal.mistakes.is_empty()
+    return refusal.mistakes
+  }
+
+  []
+}
+
+pub fn mistakes_in(sample: Sample) -> List<Text> { mistakes_from(() => remodel(sample.texts())) }
 
 // Passes each random book that's accepted to `check`, which returns how many cases it looked at.
 pub fn cases_in_random_books(check: fn(Model, Results) -> Int) -> Int {
