@@ -96,6 +96,7 @@ fn leaves_out(
     book.parts[part].contents.keys().filter(inner => not verdicts.has(inner))
   })
 
+  // A kit's verdict is made from those of its contents, so the shallowest parts have to come first.
   for part in unjudged.keys().sorted_by(part => book.parts[part].depth) {
     invariant are_verdicts_on(book, at, verdicts)
 

@@ -107,8 +107,6 @@ proof fn swaps_with_first(book: Book, group: [PartId], at: ModelYear, i: Int) {
       can_replace(book, group[i], group[0], at) and can_replace(book, group[0], group[i], at)
     }
   } by {
-    swaps_with_first(book, group, at, j)
-
     // The earlier part swaps with the first, and the two rows extend its chains both ways.
     swaps_with_first(book, group, at, j)
     meaning.replaces_by_row(book, group[i], group[j], at)
