@@ -53,24 +53,11 @@ data Identity {
   unfitted: PartId?,
 }
 
-// Wherever either part fits, both do, and they're in the same group.
-spec fn always_swap(bands: [Band], a: PartId, b: PartId) -> Bool {
-  every band in bands {
-    every group in band.groups { group.has(a) == group.has(b) }
-  }
-}
-
-spec fn fits_something(bands: [Band], part: PartId) -> Bool {
-  any band in bands {
-    any group in band.groups { group.has(part) }
-  }
-}
-
-spec fn is_interchangeable(bands: [Band], parts: [PartId]) -> Bool {
-  every a in parts {
-    every b in parts {
-      a == b or (always_swap(bands, a, b) and fits_something(bands, a))
-    }
+// A family with no vehicles has just one part. The family rule asks nothing of such a family, so
+// it would let unrelated parts that fit nothing share one.
+pub spec fn is_alone_if_unfitted(family: Family) -> Bool {
+  (any at: ModelYear { spans_cover(family.vehicles, at) }) or every a in family.parts {
+    every b in family.parts { a == b }
   }
 }
 
@@ -137,7 +124,7 @@ pub fn catalog_of(book: Book, bands: [Band]) -> Catalog {
   claim every family in result.families { family.parts.size > 0 }
   claim every family in result.families { has_supported_vehicles(book, family) }
   claim every family in result.families { swaps_on_all_vehicles(book, family) }
-  claim every family in result.families { is_interchangeable(bands, family.parts) }
+  claim every family in result.families { is_alone_if_unfitted(family) }
   claim every family in result.families { is_one_kind(book, family.parts) }
 
   seats = seats_by_part(book, bands)
@@ -166,21 +153,14 @@ pub fn catalog_of(book: Book, bands: [Band]) -> Catalog {
       invariant every family in catalog.families { family.parts.size > 0 }
       invariant every family in catalog.families { has_supported_vehicles(book, family) }
       invariant every family in catalog.families { swaps_on_all_vehicles(book, family) }
-      invariant every family in catalog.families { is_interchangeable(bands, family.parts) }
+      invariant every family in catalog.families { is_alone_if_unfitted(family) }
       invariant every family in catalog.families { is_one_kind(book, family.parts) }
 
       prove every part in parts { is_identity_of(identity, book, seats, part) }
-      prove every a in parts {
-        every b in parts {
-          a == b or (always_swap(bands, a, b) and fits_something(bands, a))
-        }
-      } by {
-        same_seats_always_swap(bands, a, b, identity.seats)
-      }
-
       vehicles = vehicles_of(identity.seats, bands)
       family = Family { parts, vehicles, contents: identity.contents }
       proof seats_give_vehicles(book, bands, identity.seats, family)
+      proof a_seat_gives_a_year(bands, identity.seats, family)
       prove every part: PartId {
         _rest.entry_list().sum(entry => entry.value.count_of(part)) >= 0
       }
@@ -352,21 +332,6 @@ spec fn holds_seats_before(
           == ((is_earlier and is_seated(bands, part, seat.band, seat.group))
             or (is_current and done.has(part)))
       }
-    }
-  }
-}
-
-proof fn same_seats_always_swap(bands: [Band], a: PartId, b: PartId, seats: [Seat]) {
-  require bands.size <= 1 << 48
-  require are_seats_of(bands, a, seats), are_seats_of(bands, b, seats)
-  claim always_swap(bands, a, b)
-  claim if seats.size > 0 { fits_something(bands, a) }
-
-  prove every band in 0..bands.size {
-    every group in 0..bands[band].groups.size {
-      seat = Seat { band, group }
-      seats.has(seat) == is_seated(bands, a, band, group)
-        and seats.has(seat) == is_seated(bands, b, band, group)
     }
   }
 }

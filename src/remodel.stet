@@ -40,6 +40,11 @@ pub fn remodel(texts: Map<Sheet, Text>) -> Remodeled {
     every family in made { families.swaps_on_all_vehicles(given, family) }
   }
 
+  // A part that fits nothing is in a family alone.
+  claim if succeeds {
+    every family in made { families.is_alone_if_unfitted(family) }
+  }
+
   // No part gains a model year that its records don't support, or loses one that they do.
   claim if succeeds {
     every family in made { families.has_supported_vehicles(given, family) }

@@ -1,8 +1,12 @@
 // Lemmas that carry what's known of the bands over to the families.
 part of families
 
+// A lemma's lists may be of any size, so it has to be told that a band's position fits in a Seat.
+// This rules out no book, since no list in a running program has room for more.
+spec fn is_real_list(bands: [Band]) -> Bool { bands.size <= 1 << 48 }
+
 proof fn seats_give_vehicles(book: Book, bands: [Band], seats: [Seat], family: Family) {
-  require bands.size <= 1 << 48, are_bands_of(book, bands)
+  require is_real_list(bands), are_bands_of(book, bands)
   require every part in family.parts { are_seats_of(bands, part, seats) }
   require every at: ModelYear {
     spans_cover(family.vehicles, at) == seats_cover(bands, seats, at)
@@ -19,6 +23,19 @@ proof fn seats_give_vehicles(book: Book, bands: [Band], seats: [Seat], family: F
   }
 }
 
+proof fn a_seat_gives_a_year(bands: [Band], seats: [Seat], family: Family) {
+  require every part in family.parts { are_seats_of(bands, part, seats) }
+  require every at: ModelYear {
+    spans_cover(family.vehicles, at) == seats_cover(bands, seats, at)
+  }
+
+  claim if seats.size > 0 { is_alone_if_unfitted(family) }
+
+  if seats.first() is some(seat) and bands.get(seat.band) is some(band) {
+    prove spans_cover(family.vehicles, band.first_year())
+  }
+}
+
 proof fn fitting_part_is_seated(
   book: Book,
   bands: [Band],
@@ -26,7 +43,7 @@ proof fn fitting_part_is_seated(
   part: PartId,
   at: ModelYear,
 ) {
-  require bands.size <= 1 << 48, are_bands_of(book, bands), are_seats_of(bands, part, seats)
+  require is_real_list(bands), are_bands_of(book, bands), are_seats_of(bands, part, seats)
   require is_listed_year(book, at), fits(book, part, at)
   claim seats_cover(bands, seats, at)
 
