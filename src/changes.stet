@@ -9,8 +9,8 @@ pub data Changes {
   dropped: List<Stocked>,
   recounted: List<Altered>,
   retired: List<Code>,
-  lost: List<Fit>,
-  gained: List<Fit>,
+  lost: List<ChangedYears>,
+  gained: List<ChangedYears>,
   repacked: List<Repacked>,
 }
 
@@ -18,7 +18,7 @@ pub data Changes {
 pub data Altered { was: Stocked, now: Stocked }
 
 // Consecutive years of a vehicle, which a kept code has in just one of the inventories.
-pub data Fit { code: Code, vehicle: Text, years: Years }
+pub data ChangedYears { code: Code, vehicle: Text, years: Years }
 
 // How many of `content` the kept code `kit` held, and holds.
 pub data Repacked { kit: Code, content: Code, was: i128, now: i128 }
@@ -34,36 +34,36 @@ spec fn are_only_in(one: Inventory, other: Inventory, parts: [Stocked]) -> Bool 
 }
 
 // That the family with this code fits one model year.
-spec data Fitting { code: Code, vehicle: Text, year: Year }
+spec data FamilyYear { code: Code, vehicle: Text, year: Year }
 
-spec fn lists(fits: [Fit], at: Fitting) -> Bool {
-  any fit in fits {
-    fit.code == at.code
-      and fit.vehicle == at.vehicle
-      and fit.years.first <= at.year <= fit.years.last
+spec fn lists(changed: [ChangedYears], at: FamilyYear) -> Bool {
+  any run in changed {
+    run.code == at.code
+      and run.vehicle == at.vehicle
+      and run.years.first <= at.year <= run.years.last
   }
 }
 
-spec fn fits_alone_on(one: Coded, other: Coded, key: Text, at: Fitting) -> Bool {
+spec fn fits_alone_on(one: Coded, other: Coded, key: Text, at: FamilyYear) -> Bool {
   ours = one.vehicles.get(key) else return false
   ours.name == at.vehicle
     and is_covered(ours.years, at.year)
     and not (other.vehicles.get(key) is some(theirs) and is_covered(theirs.years, at.year))
 }
 
-spec fn fits_alone(one: Coded, other: Coded, at: Fitting) -> Bool {
+spec fn fits_alone(one: Coded, other: Coded, at: FamilyYear) -> Bool {
   any key: Text { fits_alone_on(one, other, key, at) }
 }
 
-spec fn is_only_in(one: Inventory, other: Inventory, at: Fitting) -> Bool {
+spec fn is_only_in(one: Inventory, other: Inventory, at: FamilyYear) -> Bool {
   ours = one.families.get(at.code) else return false
   theirs = other.families.get(at.code) else return false
   fits_alone(ours, theirs, at)
 }
 
-spec fn are_years_only_in(one: Inventory, other: Inventory, fits: [Fit]) -> Bool {
+spec fn are_years_only_in(one: Inventory, other: Inventory, changed: [ChangedYears]) -> Bool {
   opaque
-  every at: Fitting { lists(fits, at) == is_only_in(one, other, at) }
+  every at: FamilyYear { lists(changed, at) == is_only_in(one, other, at) }
 }
 
 spec fn differs(was: Coded, now: Coded, row: Repacked) -> Bool {
@@ -135,50 +135,51 @@ fn kept_codes(one: Inventory, other: Inventory) -> List<Code> {
   one.families.keys().filter(code => other.families.has(code)).sorted()
 }
 
-fn years_only_in(one: Inventory, other: Inventory) -> List<Fit> {
+fn years_only_in(one: Inventory, other: Inventory) -> List<ChangedYears> {
   claim are_years_only_in(one, other, result)
 
   kept = kept_codes(one, other)
-  var fits = List<Fit>()
+  var changed = List<ChangedYears>()
   for done, code in kept {
-    invariant every at: Fitting {
-      lists(fits, at) == (kept[..done].has(at.code) and is_only_in(one, other, at))
+    invariant every at: FamilyYear {
+      lists(changed, at) == (kept[..done].has(at.code) and is_only_in(one, other, at))
     }
 
-    add_fits(edit fits, code, one.families[code], other.families[code])
+    add_changed_years(edit changed, code, one.families[code], other.families[code])
   }
 
-  fits
+  changed
 }
 
 // Adds the years that `one` has and `other` doesn't, in order of vehicle.
-fn add_fits(edit fits: List<Fit>, code: Code, one: Coded, other: Coded) {
-  claim every at: Fitting {
-    lists(fits, at) == (lists(old fits, at) or (at.code == code and fits_alone(one, other, at)))
+fn add_changed_years(edit changed: List<ChangedYears>, code: Code, one: Coded, other: Coded) {
+  claim every at: FamilyYear {
+    lists(changed, at)
+      == (lists(old changed, at) or (at.code == code and fits_alone(one, other, at)))
   }
 
   keys = one.vehicles.keys().sorted()
   for done, key in keys {
-    invariant every at: Fitting {
-      lists(fits, at)
-        == (lists(old fits, at)
+    invariant every at: FamilyYear {
+      lists(changed, at)
+        == (lists(old changed, at)
           or (at.code == code and any seen in keys[..done] { fits_alone_on(one, other, seen, at) }))
     }
 
-    fitted = one.vehicles[key]
+    ours = one.vehicles[key]
     shared: [Years] = if other.vehicles.get(key) is some(same) { same.years } else { [] }
-    add_runs(edit fits, code, fitted.name, years.difference(fitted.years, shared))
+    add_runs(edit changed, code, ours.name, years.difference(ours.years, shared))
   }
 }
 
-fn add_runs(edit fits: List<Fit>, code: Code, vehicle: Text, runs: [Years]) {
-  claim every at: Fitting {
-    lists(fits, at)
-      == (lists(old fits, at)
+fn add_runs(edit changed: List<ChangedYears>, code: Code, vehicle: Text, runs: [Years]) {
+  claim every at: FamilyYear {
+    lists(changed, at)
+      == (lists(old changed, at)
         or (at.code == code and at.vehicle == vehicle and is_covered(runs, at.year)))
   }
 
-  for run in runs { fits.push(Fit { code, vehicle, years: run }) }
+  for run in runs { changed.push(ChangedYears { code, vehicle, years: run }) }
 }
 
 fn repackings(before: Inventory, after: Inventory) -> List<Repacked> {
@@ -227,8 +228,8 @@ pub fn Changes.lines(self) -> List<Text> {
     + @dropped.map(part => "Drop {part.number} from {code_label(part.code)}, had {part.count}")
     + @recounted.map(part => "Recount {part.now.number} from {part.was.count} to {part.now.count}")
     + @retired.map(code => "Retire {code_label(code)}")
-    + @lost.map(fit => "{code_label(fit.code)} loses {fit.vehicle} {fit.years.label()}")
-    + @gained.map(fit => "{code_label(fit.code)} gains {fit.vehicle} {fit.years.label()}")
+    + @lost.map(run => "{code_label(run.code)} loses {run.vehicle} {run.years.label()}")
+    + @gained.map(run => "{code_label(run.code)} gains {run.vehicle} {run.years.label()}")
     + @repacked.map(row => holds_line(row))
 }
 

@@ -7,17 +7,23 @@ import ./meaning { is_listed_year }
 import ./replacements { Replacement, replaces_on_listed_years }
 import ./sheets { Refusal, Sheet }
 
-// A row with no vehicle covers every year of every vehicle.
-spec fn covers(book: Book, only_on: Span?, at: ModelYear) -> Bool {
+// Unlike `replacements.row_covers`, this gives a row with no vehicle just the years in
+// vehicles.csv. Rows are compared here, and a year that no vehicle has mustn't make one of them
+// wider.
+spec fn covers_listed_year(book: Book, only_on: Span?, at: ModelYear) -> Bool {
   if only_on is some(span) { span.covers(at) } else { is_listed_year(book, at) }
 }
 
 spec fn share_a_year(book: Book, a: Span?, b: Span?) -> Bool {
-  any at: ModelYear { covers(book, a, at) and covers(book, b, at) }
+  any at: ModelYear {
+    covers_listed_year(book, a, at) and covers_listed_year(book, b, at)
+  }
 }
 
 spec fn has_year_outside(book: Book, a: Span?, b: Span?) -> Bool {
-  any at: ModelYear { covers(book, a, at) and not covers(book, b, at) }
+  any at: ModelYear {
+    covers_listed_year(book, a, at) and not covers_listed_year(book, b, at)
+  }
 }
 
 // The two share a model year, and `same` isn't a narrower exception to `one_way`.

@@ -1,4 +1,4 @@
-import ./inventory { Fitted }
+import ./inventory { VehicleYears }
 import ./runs { mistakes_from }
 import ./samples { EarlierSample }
 import ./years { Years }
@@ -20,7 +20,7 @@ test "all five files are read" {
   ]
   years: List<Years> = [Years { first: 2005, last: 2009 }, Years { first: 2011, last: 2015 }]
   expect found.families.keys() == [1, 3] and found.retired.keys() == [2]
-  expect found.families[1].vehicles.values() == [Fitted { name: "Hiace", years }]
+  expect found.families[1].vehicles.values() == [VehicleYears { name: "Hiace", years }]
   expect found.families[3] == Coded { is_kit: true, contents: Map<Code, i128>.of_pairs([(1, 2)]) }
 }
 

@@ -22,15 +22,16 @@ pub data Stocked { number: Text, code: Code, count: i128 }
 // The family that has a code.
 pub data Coded {
   is_kit: Bool,
-  vehicles: Map<Text, Fitted> = Map(),
+  vehicles: Map<Text, VehicleYears> = Map(),
   contents: Map<Code, i128> = Map(),
 }
 
 // The ranges may overlap, and be in any order.
-pub data Fitted { name: Text, years: List<Years> = [] }
+pub data VehicleYears { name: Text, years: List<Years> = [] }
 
 pub fn Coded.add_years(edit self, vehicle: Str, years: Years) {
-  @vehicles.get_or_insert(unicode.name_key(vehicle), Fitted { name: vehicle }).years.push(years)
+  key = unicode.name_key(vehicle)
+  @vehicles.get_or_insert(key, VehicleYears { name: vehicle }).years.push(years)
 }
 
 // Today's inventory, as the files will give it, with its parts in the order of parts.csv.

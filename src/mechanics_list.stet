@@ -12,7 +12,7 @@ const heading = """
   """
 
 // What's needed to describe a family.
-type Shelves {
+type Describer {
   book: read Book,
   catalog: read Catalog,
   codes: read Codes,
@@ -34,16 +34,16 @@ pub fn mechanics_list(
     catalog.families,
     family => family.parts.sum(part => on_hand[Int(part)]),
   )
-  shelves = Shelves { book, catalog, codes, stock, packed: packed_families(catalog, stock) }
+  describer = Describer { book, catalog, codes, stock, packed: packed_families(catalog, stock) }
 
   var options = SideTable<FamilyId, List<Option>>.filled(catalog.families, [])
   for id: FamilyId, family in catalog.families {
     for source, substitution in substitutions[id] {
-      options[id].push(Option { source, text: shelves.advice_to_fit(source, id, substitution) })
+      options[id].push(Option { source, text: describer.advice_to_fit(source, id, substitution) })
     }
 
     for content in family.contents {
-      text = shelves.advice_to_open(id, content.quantity)
+      text = describer.advice_to_open(id, content.quantity)
       options[content.family].push(Option { source: id, text })
     }
   }
@@ -51,8 +51,8 @@ pub fn mechanics_list(
   var list = "{heading}\n"
   for id in in_code_order(catalog, codes) {
     if options[id].is_empty() { continue }
-    list.add("\nNeed {shelves.describe(id)}\n")
-    options[id].sort_by(option => (shelves.stock[option.source] == 0, codes[option.source]))
+    list.add("\nNeed {describer.describe(id)}\n")
+    options[id].sort_by(option => (describer.stock[option.source] == 0, codes[option.source]))
     for option in options[id] { list.add(option.text) }
   }
 
@@ -69,7 +69,7 @@ fn packed_families(catalog: Catalog, stock: SideTable<FamilyId, i128>) -> Set<Fa
   graph.reachable(held, id => catalog.families[id].contents.map(content => content.family))
 }
 
-fn Shelves.advice_to_fit(
+fn Describer.advice_to_fit(
   self,
   source: FamilyId,
   needed: FamilyId,
@@ -90,7 +90,7 @@ fn Shelves.advice_to_fit(
 }
 
 // A row can give a kit for anything, so its contents are compared with what's needed.
-fn Shelves.doubt_about(self, source: FamilyId, needed: FamilyId) -> Text? {
+fn Describer.doubt_about(self, source: FamilyId, needed: FamilyId) -> Text? {
   held = @catalog.families[source].contents
   wanted = @catalog.families[needed].contents
   if held == wanted { return none }
@@ -99,15 +99,15 @@ fn Shelves.doubt_about(self, source: FamilyId, needed: FamilyId) -> Text? {
   "the kit doesn't list this part"
 }
 
-fn Shelves.advice_to_open(self, kit: FamilyId, quantity: i128) -> Text {
+fn Describer.advice_to_open(self, kit: FamilyId, quantity: i128) -> Text {
   "  Open {@describe(kit)}\n    each holds {quantity}: book the kit out, and all its contents in\n"
 }
 
-fn Shelves.vehicle_line(self, way: Str, spans: [Span]) -> Text {
+fn Describer.vehicle_line(self, way: Str, spans: [Span]) -> Text {
   if spans.is_empty() { "" } else { "    {way}: {@book.spans_label(spans)}\n" }
 }
 
-fn Shelves.describe(self, id: FamilyId) -> Text {
+fn Describer.describe(self, id: FamilyId) -> Text {
   parts = @catalog.families[id].parts
   first = @book.parts[parts[0]]
   kind = if first.is_kit() { "kit " } else { "" }

@@ -23,7 +23,7 @@ spec fn are_witnesses(book: Book, a: Span?, b: Span?, span: Span) -> Bool {
 }
 
 spec fn is_witness(book: Book, a: Span?, b: Span?, at: ModelYear) -> Bool {
-  match (covers(book, a, at), covers(book, b, at)) {
+  match (covers_listed_year(book, a, at), covers_listed_year(book, b, at)) {
     (true, true) => share_a_year(book, a, b)
     (true, false) => has_year_outside(book, a, b)
     (false, true) => has_year_outside(book, b, a)
