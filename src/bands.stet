@@ -1,8 +1,9 @@
 // Divides each vehicle's model years into bands, within which no row of the book begins or ends.
-import ./book { Book, ModelYear, PartId, Span, VehicleId, is_cross_referenced }
+import ./book { Book, PartId, VehicleId, is_cross_referenced }
 import ./fitting
 import ./meaning { can_all_replace, fits, have_same_rows, is_listed_year }
 import ./replacements { substitutes_match_rows }
+import ./spans { ModelYear, Span }
 import ./swaps
 import ./years { Years }
 

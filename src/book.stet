@@ -1,6 +1,7 @@
 // The yard's parts book, once its names have been looked up and its numbers checked.
 import ./replacements { Replacement, Substitute }
-import ./years { Year, Years }
+import ./spans { Span }
+import ./years { Years }
 
 pub type PartId = index of Book.parts
 pub type VehicleId = index of Book.vehicles
@@ -15,18 +16,15 @@ pub data Book {
   stock: List<Counted> = [],
 }
 
+pub fn Book.part_ids(self) -> List<PartId> {
+  List.filled_by(@parts.size, at => PartId.at(@parts, at))
+}
+
 // A row of parts.csv whose number matches earlier ones, apart from case and separators.
 pub data Lookalike { part: PartId, first_match: PartId, line: Int }
 
 // A row of the stock sheet: loose pieces of a part, or whole boxes of a kit.
 pub data Counted { part: PartId, count: Count }
-
-// The span has only years in which its vehicle was made.
-pub spec fn is_listed_span(book: Book, span: Span) -> Bool {
-  book.vehicles.get(Int(span.vehicle)) is some(vehicle)
-    and vehicle.years.first <= span.years.first
-    and span.years.last <= vehicle.years.last
-}
 
 pub data Vehicle {
   name: Text,
@@ -50,6 +48,10 @@ pub data Part {
 pub data Packed { quantity: Count, line: Int }
 
 pub fn Part.is_kit(self) -> Bool { not @contents.is_empty() }
+
+pub spec fn is_listed_kit(book: Book, part: PartId) -> Bool {
+  book.parts.get(Int(part)) is some(listed) and listed.contents.size > 0
+}
 
 pub spec fn has_any_fit_row(book: Book, part: PartId) -> Bool {
   any vehicle in book.vehicles {
@@ -82,21 +84,12 @@ pub spec fn is_cross_referenced(book: Book) -> Bool {
   }
 }
 
-pub spec fn is_listed_kit(book: Book, part: PartId) -> Bool {
-  book.parts.get(Int(part)) is some(listed) and listed.contents.size > 0
+// The span has only years in which its vehicle was made.
+pub spec fn is_listed_span(book: Book, span: Span) -> Bool {
+  book.vehicles.get(Int(span.vehicle)) is some(vehicle)
+    and vehicle.years.first <= span.years.first
+    and span.years.last <= vehicle.years.last
 }
-
-// Some model years of one vehicle.
-pub data Span { vehicle: VehicleId, years: Years }
-
-pub fn Span.overlaps(self, other: Span) -> Bool {
-  @vehicle == other.vehicle
-    and @years.first <= other.years.last
-    and other.years.first <= @years.last
-}
-
-// One model year of one vehicle.
-pub data ModelYear { vehicle: VehicleId, year: Year }
 
 pub fn Book.span_label(self, span: Span) -> Text {
   "{@vehicles[span.vehicle].name} {span.years.label()}"
@@ -104,32 +97,4 @@ pub fn Book.span_label(self, span: Span) -> Text {
 
 pub fn Book.spans_label(self, spans: [Span]) -> Text {
   spans.map(span => @span_label(span)).join(", ")
-}
-
-pub fn Book.part_ids(self) -> List<PartId> {
-  List.filled_by(@parts.size, at => PartId.at(@parts, at))
-}
-
-pub spec fn Span.covers(self, at: ModelYear) -> Bool {
-  @vehicle == at.vehicle and @years.first <= at.year <= @years.last
-}
-
-pub spec fn spans_cover(spans: [Span], at: ModelYear) -> Bool {
-  any span in spans { span.covers(at) }
-}
-
-// Adds a span to a list, joining it to the last one if it follows straight on.
-pub fn add_span(edit spans: List<Span>, span: Span) {
-  // Joining neither gains a model year nor loses one.
-  claim every at: ModelYear {
-    spans_cover(spans, at) == (spans_cover(old spans, at) or span.covers(at))
-  }
-
-  if spans.last() is some(last)
-      and last.vehicle == span.vehicle
-      and last.years.last + 1 == span.years.first {
-    spans[spans.size - 1].years.last = span.years.last
-  } else {
-    spans.push(span)
-  }
 }

@@ -2,10 +2,11 @@
 // knows which of the two is wrong, so the book is refused.
 part proofs/clashes
 
-import ./book { Book, ModelYear, PartId, Span, VehicleId, is_listed_span }
+import ./book { Book, PartId, VehicleId, is_listed_span }
 import ./meaning { is_listed_year }
 import ./replacements { Replacement, replaces_on_listed_years }
 import ./sheets { Refusal, Sheet }
+import ./spans { ModelYear, Span }
 
 // Unlike `replacements.row_covers`, this gives a row with no vehicle just the years in
 // vehicles.csv. Rows are compared here, and a year that no vehicle has mustn't make one of them

@@ -2,8 +2,9 @@
 part proofs/families
 
 import ./bands { Band, are_bands_of, are_groups_of }
-import ./book { Book, ModelYear, Part, PartId, Span, is_listed_kit, spans_cover }
+import ./book { Book, Part, PartId, is_listed_kit }
 import ./meaning { can_all_replace, fits, is_listed_year }
+import ./spans { ModelYear, Span, add_span, spans_cover }
 
 pub type FamilyId = index of Catalog.families
 
@@ -344,6 +345,6 @@ fn vehicles_of(seats: [Seat], bands: [Band]) -> List<Span> {
   claim every at: ModelYear { spans_cover(result, at) == seats_cover(bands, seats, at) }
 
   var spans = List<Span>()
-  for seat in seats { book.add_span(edit spans, bands[seat.band].span) }
+  for seat in seats { add_span(edit spans, bands[seat.band].span) }
   spans
 }

@@ -1,8 +1,9 @@
 // Decides which parts fit one model year of one vehicle.
 import graph
-import ./book { Book, ModelYear, PartId, has_any_fit_row, is_cross_referenced }
+import ./book { Book, PartId, has_any_fit_row, is_cross_referenced }
 import ./meaning { fits, has_fit_row, has_heirs_of, is_barred, is_left_out, is_noted }
 import ./replacements { is_chain_step, substitutes_match_rows }
+import ./spans { ModelYear }
 
 // Starts from the "fits" rows, and follows replacements to parts that have no such rows.
 pub fn parts_that_fit(book: Book, at: ModelYear) -> List<PartId> {

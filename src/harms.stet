@@ -2,11 +2,12 @@
 // would catch a mistake in meaning.stet, which the other claims would share.
 part proofs/harms
 
-import ./book { Book, ModelYear, PartId, has_any_fit_row, holds, is_listed_kit, spans_cover }
+import ./book { Book, PartId, has_any_fit_row, holds, is_listed_kit }
 import ./families { Family, has_supported_vehicles, is_member, swaps_on_all_vehicles }
 import ./loops { has_no_loops }
 import ./meaning { can_replace, fits, has_fit_row, has_misfit_row, is_listed_year }
 import ./replacements { is_one_way }
+import ./spans { ModelYear, spans_cover }
 import ./substitutions { Offer, Substitutions, is_listed, lists_just_the_supported }
 
 // Each part is packed in the one before it.

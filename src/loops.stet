@@ -5,12 +5,13 @@ part proofs/loops
 
 import graph
 import ./bands { Band, are_bands_of, are_groups_of, holds_throughout }
-import ./book { Book, ModelYear, PartId }
+import ./book { Book, PartId }
 import ./meaning { can_replace, is_listed_year }
 import ./replacements {
   counts_in_loops, has_replacement_row, is_loose_for_kit, is_one_way, substitutes_match_rows,
 }
 import ./sheets { Refusal, Sheet }
+import ./spans { ModelYear }
 
 // The rows that hold in one band, as links between nodes. A node is a position in `parts`.
 type Links {

@@ -2,8 +2,9 @@
 // none of them calls the code that's being judged.
 part proofs/meaning
 
-import ./book { Book, FitNote, ModelYear, PartId, has_any_fit_row, holds, is_cross_referenced }
+import ./book { Book, FitNote, PartId, has_any_fit_row, holds, is_cross_referenced }
 import ./replacements { has_replacement_row, is_chain_step }
+import ./spans { ModelYear }
 
 // The length of a chain of rows, which has no limit.
 spec data Length { rows: Int }

@@ -1,8 +1,9 @@
 // Words the list that a mechanic looks in when the part that's needed isn't on the shelf.
 import graph
-import ./book { Book, Span }
+import ./book { Book }
 import ./codes { Codes, code_label, in_code_order }
 import ./families { Catalog, FamilyId }
+import ./spans { Span }
 import ./substitutions { Substitution, Substitutions }
 
 const heading = """

@@ -1,11 +1,12 @@
 // Lists the places where the book was read cautiously, so that the yard can fill in what it knows.
 import graph
 import ./bands { Band }
-import ./book { Book, PartId, Span }
+import ./book { Book, PartId }
 import ./families { Catalog }
 import ./fitting
 import ./replacements { is_loose_for_kit }
 import ./sheets { Sheet }
+import ./spans { Span, add_span }
 
 // A row that ties `part` to `other`, on vehicles where only `other` is known to fit.
 data Gap { line: Int, part: PartId, other: PartId }
@@ -111,7 +112,7 @@ fn lookalike_parts(book: Book) -> List<Text> {
 }
 
 fn add_gap(edit gaps: Map<Gap, List<Span>>, gap: Gap, span: Span) {
-  book.add_span(edit gaps.get_or_insert(gap, []), span)
+  add_span(edit gaps.get_or_insert(gap, []), span)
 }
 
 fn describe_gaps(

@@ -1,14 +1,13 @@
 // Turns the text of the sheets into a Book, or refuses it with a list of its mistakes.
 import unicode
-import ./book {
-  Book, Counted, FitNote, Packed, PartId, Span, Vehicle, VehicleId, is_cross_referenced,
-}
+import ./book { Book, Counted, FitNote, Packed, PartId, Vehicle, VehicleId, is_cross_referenced }
 import ./cells { model_years_in, parse_count, years_in }
 import ./clashes
 import ./nesting
 import ./part_numbers { PartNumbers }
 import ./replacements { Replacement, replaces_on_listed_years, substitutes_match_rows }
 import ./sheets { Mistake, Refusal, Row, Sheet }
+import ./spans { Span }
 
 // The book so far, with what's needed to look its vehicles and parts up by name.
 type Draft {

@@ -3,7 +3,8 @@
 // Every row is kept as it was written, and one kind isn't taken at its word: a loose part never
 // stands in for a kit. A row that says so is no step in a chain, and is queried. But where it's one
 // way it mustn't be turned around either, so there it still counts in the check for loops.
-import ./book { Book, ModelYear, PartId, Span, is_listed_kit, is_listed_span }
+import ./book { Book, PartId, is_listed_kit, is_listed_span }
+import ./spans { ModelYear, Span }
 
 // It's mutual if it says "same as".
 pub data Replacement { part: PartId, other: PartId, is_mutual: Bool, only_on: Span?, line: Int }

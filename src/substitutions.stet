@@ -3,10 +3,11 @@ part proofs/substitutions
 
 import graph
 import ./bands { Band, are_bands_of, are_groups_of, holds_throughout }
-import ./book { Book, ModelYear, PartId, Span, spans_cover }
+import ./book { Book, PartId }
 import ./families { Catalog, Family, FamilyId, is_member }
 import ./meaning { can_all_replace, can_replace, fits, is_listed_year }
 import ./replacements { is_chain_step, substitutes_match_rows }
+import ./spans { ModelYear, Span, add_span, spans_cover }
 
 // The vehicles on which a substitute will do.
 pub data Substitution { one_way: List<Span> = [], either_way: List<Span> = [] }
@@ -199,7 +200,7 @@ fn add_offer(
 
   edit listed = found[needed].get_or_insert(source, Substitution {})
   edit spans = if is_either_way { listed.either_way } else { listed.one_way }
-  book.add_span(edit spans, span)
+  add_span(edit spans, span)
 }
 
 // Whether `chosen` has the position of a group with this part.

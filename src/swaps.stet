@@ -1,7 +1,8 @@
 // Sorts the parts that fit one model year into groups that swap both ways there.
-import ./book { Book, ModelYear, PartId }
+import ./book { Book, PartId }
 import ./meaning { can_all_replace, can_replace, fits }
 import ./replacements { is_chain_step, replaces_directly, substitutes_match_rows }
+import ./spans { ModelYear }
 
 // Each part after the first swaps both ways with an earlier one, so a chain of two-way rows
 // joins any two of them without leaving the group.
