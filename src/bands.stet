@@ -69,7 +69,6 @@ pub fn bands_of(book: Book) -> List<Band> {
     prove has_every_range(book, id, ranges)
     pieces = years.divide(vehicle.years, ranges)
     for done, piece in pieces {
-      invariant every band in bands { holds_throughout(book, band) }
       invariant every at: ModelYear {
         (any band in bands { band.span.covers(at) })
           == ((Int(at.vehicle) < Int(id) and is_listed_year(book, at))

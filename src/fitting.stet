@@ -45,7 +45,6 @@ pub fn parts_that_fit(book: Book, at: ModelYear) -> List<PartId> {
     for done, substitute in substitutes {
       invariant every part: PartId { seen.has(part) == fitting.has(part) }
       invariant every part in seen_before { seen.has(part) }
-      invariant are_verdicts_on(book, at, verdicts)
       invariant every row in substitutes[..done] {
         if row.holds_on(at) and is_chain_step(book, row.part, older, at) {
           seen.has(row.part)

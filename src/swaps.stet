@@ -62,8 +62,6 @@ fn take_group(
   var group: List<PartId> = [first], next = 0
   _ = ungrouped.swap_remove(first)
   while next < group.size {
-    invariant is_joined(book, group, at) and is_taken_from(old ungrouped, group, ungrouped)
-
     member = group[next]
     for substitute in book.parts[member].substitutes {
       invariant is_joined(book, group, at) and is_taken_from(old ungrouped, group, ungrouped)
@@ -73,7 +71,6 @@ fn take_group(
       if ungrouped.has(other)
           and substitute.is_followed(book, member, at)
           and replaces_directly(book, member, other, at) {
-        prove is_chain_step(book, other, member, at)
         _ = ungrouped.swap_remove(other)
         group.push(other)
       }
@@ -111,8 +108,12 @@ proof fn swaps_with_first(book: Book, group: [PartId], at: ModelYear, i: Int) {
     // The earlier part swaps with the first, and the two rows extend its chains both ways.
     swaps_with_first(book, group, at, j)
     meaning.replaces_by_row(book, group[i], group[j], at)
-    meaning.replaces_by_row(book, group[j], group[i], at)
     meaning.join_chains(book, group[i], group[j], group[0], at)
+
+    // This is the way back.
+    meaning.replaces_by_row(book, group[j], group[i], at)
+
+    // So the first part replaces this one too.
     meaning.join_chains(book, group[0], group[j], group[i], at)
   }
 }
