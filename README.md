@@ -99,7 +99,7 @@ otherwise hide the rows between them.
 | stock.csv | `part,count` | The yard has this many loose pieces of a part, or whole boxes of a kit. A part's rows are added up. |
 
 ### Slips that it can't catch
-None of these is refused or queried, so check for them yourself.
+These can get through without being refused or queried, so check for them yourself.
 - **Don't count inside the boxes.** Those pieces would be taken for loose ones.
 - **Write counts with no thousands comma.** If stock.csv has a comment column, the row `A,1,200`
   counts 1 of A, and takes 200 for the comment.
@@ -158,8 +158,8 @@ None of these is refused or queried, so check for them yourself.
 
 ### What is queried
 - A part is queried if it fits no vehicle.
-- A row of replacements.csv is queried if it gives a loose part for a kit, or if it names years and
-  the replaced part fits none of them.
+- A row of replacements.csv is queried if it gives a loose part for a kit, or if it names a
+  vehicle and the replaced part fits none of the row's years.
 - It's also queried for the years that the replaced part fits and the replacement doesn't, including
   those that a kit can't take because of its contents. A `does not fit` row for the replacement, or
   for something inside it, settles that query.

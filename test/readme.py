@@ -16,5 +16,5 @@ readme = (project / "README.md").read_text()
 examples = re.findall(r"^    \$ (.*)\n((?:    .*\n|\n(?=    ))*)", readme, re.MULTILINE)
 assert examples and len(examples) == readme.count("    $ ")
 for command, shown in examples:
-    run = subprocess.run(command, shell=True, check=True, timeout=60, capture_output=True, text=True)
-    assert run.stdout == re.sub(r"(?m)^    ", "", shown), f"{command} printed:\n{run.stdout}"
+    printed = subprocess.check_output(command, shell=True, timeout=60, text=True)
+    assert printed == re.sub(r"(?m)^    ", "", shown), f"{command} printed:\n{printed}"
