@@ -141,17 +141,17 @@ pub fn Link.directions(self) -> List<(Int, Int)> {
 
 pub fn Link.holds_on(self, slot: Slot) -> Bool { @scope.map(scope => scope.has(slot)) else true }
 
-fn Model.is_written(self, a: Int, b: Int, slot: Slot) -> Bool {
+fn Model.has_replacement_row(self, a: Int, b: Int, slot: Slot) -> Bool {
   @links.any(link => link.holds_on(slot) and link.directions().has((a, b)))
 }
 
 fn Model.is_one_way(self, a: Int, b: Int, slot: Slot) -> Bool {
-  @is_written(a, b, slot) and not @is_written(b, a, slot)
+  @has_replacement_row(a, b, slot) and not @has_replacement_row(b, a, slot)
 }
 
-fn Model.row_says(self, a: Int, b: Int, slot: Slot) -> Bool {
+fn Model.is_chain_step(self, a: Int, b: Int, slot: Slot) -> Bool {
   if @is_kit(b) and not @is_kit(a) { return false }
-  @is_written(a, b, slot)
+  @has_replacement_row(a, b, slot)
 }
 
 pub fn Model.is_barred(self, part: Int, slot: Slot) -> Bool {
@@ -173,12 +173,12 @@ pub fn Model.answers(self, slot: Slot) -> Answers {
       })
 
       is_supported = own.any(note => note.scope.has(slot))
-        or (may_borrow and parts.any(older => fits[older] and @row_says(part, older, slot)))
+        or (may_borrow and parts.any(older => fits[older] and @is_chain_step(part, older, slot)))
       fits[part] = is_supported and not @is_barred(part, slot)
     }
   }
 
-  chains(fits, (a, b) => @row_says(a, b, slot))
+  chains(fits, (a, b) => @is_chain_step(a, b, slot))
 }
 
 // Which parts lead to which, by any number of steps between parts that fit.
@@ -222,7 +222,7 @@ pub fn Model.contradicted_lines(self) -> Set<Int> {
   for slot in @slots() {
     can = @answers(slot)
     fits = all_parts().map(part => can[part][part])
-    leads = chains(fits, (a, b) => @row_says(a, b, slot) or @is_one_way(a, b, slot))
+    leads = chains(fits, (a, b) => @is_chain_step(a, b, slot) or @is_one_way(a, b, slot))
     for at, link in @links {
       (a, b) = (link.part, link.other)
       if link.holds_on(slot) and @is_one_way(a, b, slot) and leads[b][a] { lines.add(at + 2) }
